@@ -1,0 +1,12 @@
+# Notes
+
+## Open questions
+None.
+
+## Rules that must always hold
+1. A module's voltage is a root of its single-diode equation, from inside a bracket that was shown to contain it, unless its bypass diode conducts. If no bracket is found, I'm told so, and get no answer.
+2. No module's voltage is ever below minus its bypass drop.
+3. Every point that I'm shown is on my string's curve: the modules share one current, their voltages add, and power is current times voltage.
+4. Every peak of the scan is refined and compared, so a lesser peak never wins.
+5. No scanned point beats the answer, and the report gives the resolution that was really scanned.
+6. A mistake in my file is refused, with its line. No module is skipped, and no value is guessed.
