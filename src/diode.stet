@@ -1,0 +1,117 @@
+// One solar module: the single-diode equation, and the bypass diode across it.
+
+pub type Positive = F64 where it > 0.0 and it.is_finite()
+pub type NonNegative = F64 where it >= 0.0 and it.is_finite()
+
+// Values are in amperes, volts and ohms.
+pub data Module {
+  light_current: NonNegative,
+  saturation_current: Positive,
+  voltage_scale: Positive,  // ideality factor x cells in series x thermal voltage
+  series_resistance: NonNegative,
+  shunt_resistance: Positive,
+  bypass_drop: NonNegative,
+}
+
+// exp overflows a little above this.
+const largest_exponent = 700.0
+
+fn Module.diode_current(self, junction_voltage: F64) -> F64 {
+  exponent = junction_voltage / @voltage_scale
+  if exponent <= largest_exponent { return @saturation_current * exponent.expm1() }
+
+  // If exp overflowed before a tiny saturation current could scale it down, the jump to infinity
+  // would look like a root.
+  (exponent + @saturation_current.ln()).exp()
+}
+
+// The single-diode equation, as the current that's left over at this voltage. It falls as the
+// voltage rises, so it has one root, which is the voltage of the module's cells. It's NaN if its
+// sign can't be known.
+pub fn Module.surplus(self, current: F64, voltage: F64) -> F64 {
+  junction_voltage = voltage + current * @series_resistance
+  if not junction_voltage.is_finite() { return F64.nan() }
+  shunt_current = junction_voltage / @shunt_resistance
+  @light_current - current - @diode_current(junction_voltage) - shunt_current
+}
+
+pub data Bracket { low: F64, high: F64 }
+
+// The surplus is continuous, so a change of sign shows that the root is inside.
+pub spec fn Module.has_root_in(self, current: F64, bracket: Bracket) -> Bool {
+  bracket.low <= bracket.high
+    and @surplus(current, bracket.low) >= 0.0
+    and @surplus(current, bracket.high) <= 0.0
+}
+
+// No float lies between the ends.
+pub spec fn Bracket.is_tight(self) -> Bool { @high.ordered_bits() <= @low.ordered_bits() + 1 }
+
+// Searches upward from the bypass diode's limit, through 0 and doublings of the voltage scale.
+fn Module.find_bracket(self, current: F64) -> Bracket? {
+  claim if result is some(bracket) {
+    @has_root_in(current, bracket) and bracket.low >= -@bypass_drop
+  }
+
+  var low: F64 = -@bypass_drop, high = 0.0
+  while high.is_finite() and @surplus(current, low) >= 0.0 {
+    invariant -@bypass_drop <= low <= high and high >= 0.0
+
+    if @surplus(current, high) <= 0.0 { return Bracket { low, high } }
+    low = high
+    high = if high == 0.0 { @voltage_scale } else { high * 2.0 }
+  }
+
+  none
+}
+
+// Halves the count of floats in the bracket, and not its width, so 64 passes are enough at any
+// scale and there's no tolerance to choose.
+fn Module.bisect(self, current: F64, start: Bracket) -> Bracket? {
+  proved require @has_root_in(current, start)
+  claim if result is some(bracket) {
+    @has_root_in(current, bracket) and bracket.is_tight() and start.low <= bracket.low
+  }
+
+  claim terminates
+
+  var low = start.low, high = start.high
+  if @surplus(current, high) == 0.0 { return Bracket { low: high, high } }
+
+  while high.ordered_bits() > low.ordered_bits() + 1 {
+    invariant @has_root_in(current, Bracket { low, high })
+    invariant start.low <= low
+    decreases Int(high.ordered_bits()) - Int(low.ordered_bits())
+
+    half = (high.ordered_bits() - low.ordered_bits()) / 2
+    middle = F64.from_ordered_bits(low.ordered_bits() + half)
+    surplus = @surplus(current, middle)
+    if surplus.is_nan() { return none }
+    if surplus > 0.0 { low = middle } else { high = middle }
+  }
+
+  Bracket { low, high }
+}
+
+pub type State = bypassed | solved(Bracket)
+
+pub fn Module.voltage_in(self, state: State) -> F64 {
+  match state {
+    :bypassed => -@bypass_drop
+    :solved(bracket) => bracket.high
+  }
+}
+
+// Returns none if no bracket can be found.
+pub fn Module.state_at(self, current: F64) -> State? {
+  // The bypass diode conducts exactly when the root is below its limit.
+  claim (result is some(:bypassed)) == (@surplus(current, -@bypass_drop) < 0.0)
+  claim if result is some(:solved(bracket)) {
+    @has_root_in(current, bracket) and bracket.is_tight()
+  }
+
+  claim if result is some(state) { @voltage_in(state) >= -@bypass_drop }
+
+  if @surplus(current, -@bypass_drop) < 0.0 { return :bypassed }
+  :solved(try @bisect(current, try @find_bracket(current)))
+}

@@ -1,0 +1,55 @@
+// Modules that several files' tests use.
+import ./diode { Module }
+
+// A 60-cell module, which gives about 250 W at a light current of 9 A.
+pub fn panel(light_current: diode.NonNegative) -> Module {
+  Module {
+    light_current,
+    saturation_current: 1e-10,
+    voltage_scale: 1.5,
+    series_resistance: 0.3,
+    shunt_resistance: 400.0,
+    bypass_drop: 0.5,
+  }
+}
+
+// With no diode to speak of, this is a current source across a resistor, whose curve is the
+// straight line V = (light_current - I) x ohms.
+pub fn linear(light_current: diode.NonNegative, ohms: diode.Positive) -> Module {
+  Module {
+    light_current,
+    saturation_current: 1e-300,
+    voltage_scale: 1e6,
+    series_resistance: 0.0,
+    shunt_resistance: ohms,
+    bypass_drop: 0.0,
+  }
+}
+
+// Its open-circuit voltage is too large for a float.
+pub fn unsolvable() -> Module {
+  Module { ..panel(9.0), voltage_scale: 1e308, shunt_resistance: 1e308 }
+}
+
+type Digit = Int where 0 <= it <= 9
+
+// A module for generated tests: from one cell to a large panel, dark or bright, sound or damaged.
+pub data Sample {
+  light: u8,
+  saturation: Digit,
+  scale: Digit,
+  series: Digit,
+  shunt: Digit,
+  drop: Digit,
+}
+
+pub fn Sample.module(self) -> Module {
+  Module {
+    light_current: F64(@light) / 20.0,
+    saturation_current: 1e-13 * 7.0.powi(@saturation),
+    voltage_scale: 0.025 + 0.3 * F64(@scale),
+    series_resistance: 0.02 * F64(@series.pow(3)),
+    shunt_resistance: 2.0 * 5.0.powi(@shunt),
+    bypass_drop: 0.2 * F64(@drop),
+  }
+}
