@@ -1,0 +1,50 @@
+// Modules wired in series: they share one current, and their voltages add.
+import ./diode { Module }
+
+pub data Point { current: F64, voltage: F64, power: F64 }
+
+pub type SolveError = no_bracket(module_index: Size, current: F64) | power_overflow(current: F64)
+
+pub spec fn total_voltage(modules: [Module], current: F64) -> F64 {
+  last = modules.last() else return 0.0
+  state = last.state_at(current) else return F64.nan()
+  total_voltage(modules[..modules.size - 1], current) + last.voltage_in(state)
+}
+
+pub spec fn is_on_curve(modules: [Module], point: Point) -> Bool {
+  point.power.is_finite()
+    and point.voltage == total_voltage(modules, point.current)
+    and point.power == point.current * point.voltage
+}
+
+pub fn state_of(modules: [Module], module_index: Size, current: F64) -> diode.State {
+  modules[module_index].state_at(current) else fail SolveError.no_bracket(module_index, current)
+}
+
+pub fn point_at(modules: [Module], current: F64) -> Point {
+  claim if succeeds { result.current == current and is_on_curve(modules, result) }
+
+  var voltage = 0.0
+  for index, module in modules {
+    invariant identical(voltage, total_voltage(modules[..index], current))
+
+    voltage += module.voltage_in(state_of(modules, index, current))
+  }
+
+  power = current * voltage
+  if not power.is_finite() { fail SolveError.power_overflow(current) }
+  Point { current, voltage, power }
+}
+
+// Above the largest light current, no module's voltage is positive, so there's no power to find.
+pub fn largest_current(modules: [Module]) -> diode.NonNegative {
+  claim every module in modules { module.light_current <= result }
+  claim result == 0.0 or any module in modules { module.light_current == result }
+
+  var largest: diode.NonNegative = 0.0
+  for module in modules {
+    if module.light_current > largest { largest = module.light_current }
+  }
+
+  largest
+}
