@@ -1,0 +1,107 @@
+// Finds the highest power point: scans the current, refines every peak, and compares them.
+import ./diode { Module }
+import ./scan
+import ./series { Point }
+
+pub data Peak { scan_index: Size, refined: Point }
+
+// The claims below are what a report certifies.
+pub type Solution {
+  pub readonly points: List<Point>,
+  pub readonly peaks: List<Peak>,
+  pub readonly winner: Size,  // an index in `peaks`
+}
+  claim @winner < @peaks.size
+  // No scanned point beats the answer.
+  claim every point in @points { point.power <= @peaks[@winner].refined.power }
+  // A lesser peak never wins.
+  claim every peak in @peaks { peak.refined.power <= @peaks[@winner].refined.power }
+  // No peak of the scan was overlooked.
+  claim every index in 0..@points.size {
+    if scan.is_peak(@points, index) {
+      any peak in @peaks { peak.scan_index == index }
+    }
+  }
+
+pub fn Solution.answer(self) -> Point { @peaks[@winner].refined }
+
+const golden_section = 0.381_966_011_250_105_1  // (3 - sqrt(5)) / 2
+
+// A golden-section search between the peak's neighbors, until the floats run out. It needs no
+// slope, which jumps where a bypass diode turns on, and it only ever moves to a higher point.
+fn refine(modules: [Module], points: [Point], index: Size) -> Point {
+  proved require index < points.size and series.is_on_curve(modules, points[index])
+  claim if succeeds {
+    series.is_on_curve(modules, result) and result.power >= points[index].power
+  }
+
+  var best = points[index]
+  var low = points[max(index - 1, 0)].current
+  var high = points[min(index + 1, points.size - 1)].current
+  loop {
+    invariant series.is_on_curve(modules, best) and best.power >= points[index].power
+
+    is_wider_above = high - best.current > best.current - low
+    far_end = if is_wider_above { high } else { low }
+    current = best.current + (far_end - best.current) * golden_section
+    if current == best.current { return best }
+
+    probe = series.point_at(modules, current)
+    if probe.power > best.power {
+      if is_wider_above { low = best.current } else { high = best.current }
+      best = probe
+    } else if is_wider_above {
+      high = current
+    } else {
+      low = current
+    }
+  }
+}
+
+pub spec fn is_refinement(modules: [Module], points: [Point], peak: Peak) -> Bool {
+  peak.scan_index < points.size
+    and series.is_on_curve(modules, peak.refined)
+    and peak.refined.power >= points[peak.scan_index].power
+}
+
+fn refine_peaks(modules: [Module], points: [Point]) -> List<Peak> {
+  proved require every point in points { series.is_on_curve(modules, point) }
+  claim if succeeds {
+    every peak in result { is_refinement(modules, points, peak) }
+  }
+
+  claim if succeeds {
+    every index in 0..points.size {
+      if scan.is_peak(points, index) {
+        any peak in result { peak.scan_index == index }
+      }
+    }
+  }
+
+  var peaks = List<Peak>()
+  for scan_index in 0..points.size {
+    if scan.is_peak(points, scan_index) {
+      peaks.push(Peak { scan_index, refined: refine(modules, points, scan_index) })
+    }
+  }
+
+  peaks
+}
+
+// Of peaks with equal power, the one at the lowest current wins.
+pub fn solve(modules: [Module], steps: scan.Steps) -> Solution {
+  claim if succeeds {
+    scan.is_scan_of(modules, steps, result.points)
+      and every peak in result.peaks { is_refinement(modules, result.points, peak) }
+  }
+
+  points = scan.scan(modules, steps)
+  peaks = refine_peaks(modules, points)
+
+  // The highest scanned point is itself a peak, and refining it can't lower it.
+  spec highest = scan.find_highest(points)
+  prove any peak in peaks { peak.scan_index == highest }
+
+  winner = scan.find_highest(peaks.map(peak => peak.refined))
+  Solution { points, peaks, winner }
+}
