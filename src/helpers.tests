@@ -53,3 +53,16 @@ pub fn Sample.module(self) -> Module {
     bypass_drop: 0.2 * F64(@drop),
   }
 }
+
+pub const header =
+  "light_current,saturation_current,voltage_scale,series_resistance,shunt_resistance,bypass_drop"
+
+pub fn file_of(modules: [Module]) -> Text {
+  var text = "{header}\n"
+  for module in modules {
+    text.add("{module.light_current},{module.saturation_current},{module.voltage_scale},")
+    text.add("{module.series_resistance},{module.shunt_resistance},{module.bypass_drop}\n")
+  }
+
+  text
+}

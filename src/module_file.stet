@@ -1,0 +1,105 @@
+// Reads a string's modules from CSV text, one module to a row.
+import csv
+import ./diode { Module, NonNegative, Positive }
+
+// `names[i]` is the name of `modules[i]`, and may be empty.
+pub data ModuleFile { names: List<Text>, modules: List<Module> } where names.size == modules.size
+
+pub type Column =
+  | name
+  | light_current
+  | saturation_current
+  | voltage_scale
+  | series_resistance
+  | shunt_resistance
+  | bypass_drop
+
+pub type Mistake =
+  | bad_csv(csv.ErrorKind)
+  | unknown_column(Text)
+  | missing_column(Column)
+  | not_a_number(Column, Text)
+  | negative(Column)
+  | not_positive(Column)
+  | no_modules
+
+pub data InvalidFile { line: Size, mistake: Mistake }
+
+pub fn InvalidFile.message(self) -> Text {
+  reason = match @mistake {
+    :bad_csv(kind) => "{kind.message()}"
+    :unknown_column(heading) =>
+      "\"{heading}\" isn't a column; they are {Column.all.map(column => "{column}").join(", ")}"
+    :missing_column(column) => "the column {column} is missing"
+    :not_a_number(column, cell) => "{column} must be a finite number, not \"{cell}\""
+    :negative(column) => "{column} can't be negative"
+    :not_positive(column) => "{column} must be above 0"
+    :no_modules => return "the file has no modules"
+  }
+
+  "line {@line}: {reason}"
+}
+
+fn invalid(row: csv.Reader, take mistake: Mistake) -> InvalidFile {
+  InvalidFile { line: row.line, mistake }
+}
+
+// An unknown column is refused, since ignoring one such as "count" would solve the wrong string.
+fn check_header(header: csv.Reader) {
+  if header.names.is_empty() { fail invalid(header, :no_modules) }
+  for heading in header.names {
+    if Column.from_name(heading) is none { fail invalid(header, :unknown_column(heading)) }
+  }
+
+  for column in Column.all {
+    if column != :name and not header.names.has(column.name) {
+      fail invalid(header, :missing_column(column))
+    }
+  }
+}
+
+fn read_number(row: csv.Reader, column: Column) -> F64 {
+  cell = (row.get(column.name) else panic("the header was checked")).trim()
+  if cell.to_float() is some(number) and number.is_finite() { return number }
+  fail invalid(row, :not_a_number(column, cell))
+}
+
+fn read_non_negative(row: csv.Reader, column: Column) -> NonNegative {
+  NonNegative.of(read_number(row, column)) else fail invalid(row, :negative(column))
+}
+
+fn read_positive(row: csv.Reader, column: Column) -> Positive {
+  Positive.of(read_number(row, column)) else fail invalid(row, :not_positive(column))
+}
+
+fn read_module(row: csv.Reader) -> Module {
+  Module {
+    light_current: read_non_negative(row, :light_current),
+    saturation_current: read_positive(row, :saturation_current),
+    voltage_scale: read_positive(row, :voltage_scale),
+    series_resistance: read_non_negative(row, :series_resistance),
+    shunt_resistance: read_positive(row, :shunt_resistance),
+    bypass_drop: read_non_negative(row, :bypass_drop),
+  }
+}
+
+fn read_rows(text: Str) -> ModuleFile {
+  var reader = csv.named_reader(text, ',')
+  reader.rename_columns(heading => heading.trim().lower_ascii())
+  check_header(reader)
+
+  var names = List<Text>(), modules = List<Module>()
+  while reader.next() {
+    modules.push(read_module(reader))
+    names.push((reader.get(Column.name.name) else "").trim())
+  }
+
+  if modules.is_empty() { fail invalid(reader, :no_modules) }
+  ModuleFile { names, modules }
+}
+
+pub fn parse(text: Str) -> ModuleFile {
+  read_rows(text) catch csv.ParseError(error) {
+    fail InvalidFile { line: error.line, mistake: :bad_csv(error.kind) }
+  }
+}

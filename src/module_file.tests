@@ -1,0 +1,57 @@
+import ./helpers { Sample, header, panel }
+
+fn refusal(text: Str) -> Text {
+  _ = parse(text) catch e { return e.message() }
+  "accepted"
+}
+
+test "the modules that are written are read back in order" (first: Sample, rest: List<Sample>) {
+  modules = ([first] + rest).map(sample => sample.module())
+  expect parse(helpers.file_of(modules)).modules == modules
+}
+
+test "columns come in any order, as a spreadsheet saves them" {
+  file = parse(
+    "\u{feff}Bypass_Drop, shunt_resistance,series_resistance,voltage_scale,saturation_current,"
+      + "light_current,name\r\n\r\n0.5, 400 ,0.3,1.5,1E-10,9,\"roof, east\"\r\n"
+  )
+  expect file.modules == [panel(9.0)]
+  expect file.names == ["roof, east"]
+}
+
+test "a value that's out of range is refused, with its line" {
+  start = "{header}\n9,1e-10,1.5,0.3,400,0.5\n\n"
+  expect refusal("{start}-1,1e-10,1.5,0.3,400,0.5") == "line 4: light_current can't be negative"
+  expect refusal("{start}9,0,1.5,0.3,400,0.5") == "line 4: saturation_current must be above 0"
+  expect refusal("{start}9,1e-10,0,0.3,400,0.5") == "line 4: voltage_scale must be above 0"
+  expect refusal("{start}9,1e-10,1.5,-1,400,0.5") == "line 4: series_resistance can't be negative"
+  expect refusal("{start}9,1e-10,1.5,0.3,0,0.5") == "line 4: shunt_resistance must be above 0"
+  expect refusal("{start}9,1e-10,1.5,0.3,400,-0.5") == "line 4: bypass_drop can't be negative"
+  expect refusal("{start}0,1e-10,1.5,0,400,0") == "accepted"
+}
+
+test "a value has to be a finite number" {
+  cell = each("", "9 A", "nan", "inf", "1e999")
+  expect refusal("{header}\n{cell},1e-10,1.5,0.3,400,0.5")
+    == "line 2: light_current must be a finite number, not \"{cell}\""
+}
+
+test "the header has to name each column once, and no others" {
+  expect refusal("light_current\n9") == "line 1: the column saturation_current is missing"
+  expect refusal("\n\nlight_current\n9") == "line 3: the column saturation_current is missing"
+  expect refusal("{header},count\n").starts_with("line 1: \"count\" isn't a column; they are name,")
+  expect parse("{header},Bypass_drop\n") fails InvalidFile {
+    line: 1,
+    mistake: :bad_csv(:duplicate_column),
+  }
+}
+
+test "a row has to have a cell for each column" {
+  expect parse(
+    "{header}\n{each("9,1e-10,1.5,0.3,400", "9,1e-10,1.5,0,3,400,0.5")}"
+  ) fails InvalidFile { line: 2, mistake: :bad_csv(:wrong_cell_count) }
+}
+
+test "a file needs a module" {
+  expect refusal(each("", "\n", header)) == "the file has no modules"
+}
