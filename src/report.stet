@@ -1,0 +1,84 @@
+// The text that the designer reads: the answer, the peaks, the modules and the certificate.
+import printf
+import unicode
+import ./module_file { ModuleFile }
+import ./scan
+import ./search { Solution }
+import ./series { SolveError }
+
+// Shows six significant digits, to suit a single cell as well as a long string. Adding 0 turns -0
+// into 0.
+fn figure(number: F64) -> Text { printf.format_double(number + 0.0, 'g', 6) }
+
+fn peak_table(solution: Solution) -> Text {
+  var rows: List<List<Text>> = [["peak", "scanned W", "refined W", "current A", "voltage V"]]
+  for index, peak in solution.peaks {
+    var row: List<Text> = [
+      "{index + 1}",
+      figure(solution.points[peak.scan_index].power),
+      figure(peak.refined.power),
+      figure(peak.refined.current),
+      figure(peak.refined.voltage),
+    ]
+    if index == solution.winner { row.push("highest") }
+    rows.push(row)
+  }
+
+  unicode.format_table(rows, [:right, :right, :right, :right, :right])
+}
+
+fn module_table(file: ModuleFile, current: F64) -> Text {
+  var rows: List<List<Text>> = [["module", "name", "voltage V", "found by"]]
+  for index, module in file.modules {
+    state = module.state_at(current) else panic("every module was solved at the answer's current")
+    found_by = match state {
+      :bypassed => "bypass diode"
+      :solved(bracket) => "bracket [{bracket.low + 0.0}, {bracket.high + 0.0}]"
+    }
+
+    rows.push(["{index + 1}", file.names[index], figure(module.voltage_in(state)), found_by])
+  }
+
+  unicode.format_table(rows, [:right, :left, :right])
+}
+
+fn certificate(solution: Solution) -> Text {
+  points = solution.points
+  highest = points[scan.find_highest(points)]
+  largest_current = points[points.size - 1].current
+  spacing = largest_current / F64(points.size - 1)
+  margin = max(scan.power_ceiling(points) - solution.answer().power, 0.0)
+  """
+    Certified: none of the {points.size.with_commas()} scanned points beats the answer.
+    The highest of them has {figure(highest.power)} W at {figure(highest.current)} A.
+    Resolution: steps of {figure(spacing)} A, from 0 to {figure(largest_current)} A.
+    That is the limit of this claim: a peak between scanned points can be missed.
+    Such a peak could beat the answer by at most about {figure(margin)} W.
+    """
+}
+
+pub fn describe(file: ModuleFile, solution: Solution) -> Text {
+  answer = solution.answer()
+  place = "{figure(answer.current)} A and {figure(answer.voltage)} V"
+  """
+    Highest power point: {figure(answer.power)} W at {place}
+
+    Every peak in the scan:
+    {peak_table(solution)}
+    Modules at the highest power point:
+    {module_table(file, answer.current)}
+    {certificate(solution)}
+
+    """
+}
+
+pub fn describe_failure(file: ModuleFile, failure: SolveError) -> Text {
+  match failure {
+    :no_bracket(index, current) => {
+      name = file.names[index]
+      label = if name.is_empty() { "module {index + 1}" } else { "module {index + 1} ({name})" }
+      "{label}: no bracket was found for its voltage at {figure(current)} A"
+    }
+    :power_overflow(current) => "the power at {figure(current)} A is too large to compute"
+  }
+}
