@@ -44,7 +44,7 @@ fn module_table(file: ModuleFile, current: F64) -> Text {
 
 fn certificate(solution: Solution) -> Text {
   points = solution.points
-  highest = points[scan.find_highest(points)]
+  highest = points[solution.highest_scanned]
   largest_current = points[points.size - 1].current
   spacing = largest_current / F64(points.size - 1)
   margin = max(scan.power_ceiling(points) - solution.answer().power, 0.0)

@@ -8,10 +8,12 @@ pub data Peak { scan_index: Size, refined: Point }
 // The claims below are what a report certifies.
 pub type Solution {
   pub readonly points: List<Point>,
+  pub readonly highest_scanned: Size,  // an index in `points`
   pub readonly peaks: List<Peak>,
   pub readonly winner: Size,  // an index in `peaks`
 }
-  claim @winner < @peaks.size
+  claim @highest_scanned < @points.size and @winner < @peaks.size
+  claim every point in @points { point.power <= @points[@highest_scanned].power }
   // No scanned point beats the answer.
   claim every point in @points { point.power <= @peaks[@winner].refined.power }
   // A lesser peak never wins.
@@ -99,9 +101,9 @@ pub fn solve(modules: [Module], steps: scan.Steps) -> Solution {
   peaks = refine_peaks(modules, points)
 
   // The highest scanned point is itself a peak, and refining it can't lower it.
-  spec highest = scan.find_highest(points)
-  prove any peak in peaks { peak.scan_index == highest }
+  highest_scanned = scan.find_highest(points)
+  prove any peak in peaks { peak.scan_index == highest_scanned }
 
   winner = scan.find_highest(peaks.map(peak => peak.refined))
-  Solution { points, peaks, winner }
+  Solution { points, highest_scanned, peaks, winner }
 }
