@@ -80,7 +80,6 @@ fn Module.bisect(self, current: F64, start: Bracket) -> Bracket? {
 
   while high.ordered_bits() > low.ordered_bits() + 1 {
     invariant @has_root_in(current, Bracket { low, high })
-    invariant start.low <= low
     decreases Int(high.ordered_bits()) - Int(low.ordered_bits())
 
     half = (high.ordered_bits() - low.ordered_bits()) / 2

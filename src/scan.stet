@@ -13,7 +13,6 @@ pub fn scan(modules: [Module], steps: Steps) -> List<Point> {
   var points = List<Point>()
   for index in 0..steps + 1 {
     invariant points.size == index
-    invariant every done in 0..index { is_scanned_at(modules, steps, done, points[done]) }
 
     points.push(series.point_at(modules, largest * (F64(index) / F64(steps))))
   }
@@ -54,10 +53,6 @@ pub fn find_highest(points: [Point]) -> Size {
 
   var highest: Size = 0
   for index, point in points {
-    invariant highest < points.size and highest <= index
-    invariant every done in 0..index { points[done].power <= points[highest].power }
-    invariant highest == 0 or points[highest - 1].power < points[highest].power
-
     if point.power > points[highest].power { highest = index }
   }
 

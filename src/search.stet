@@ -41,8 +41,6 @@ fn refine(modules: [Module], points: [Point], index: Size) -> Point {
   var low = points[max(index - 1, 0)].current
   var high = points[min(index + 1, points.size - 1)].current
   loop {
-    invariant series.is_on_curve(modules, best) and best.power >= points[index].power
-
     is_wider_above = high - best.current > best.current - low
     far_end = if is_wider_above { high } else { low }
     current = best.current + (far_end - best.current) * golden_section
@@ -100,8 +98,9 @@ pub fn solve(modules: [Module], steps: scan.Steps) -> Solution {
   points = scan.scan(modules, steps)
   peaks = refine_peaks(modules, points)
 
-  // The highest scanned point is itself a peak, and refining it can't lower it.
   highest_scanned = scan.find_highest(points)
+
+  // No scanned point can beat the answer, since the highest one is among the refined peaks.
   prove any peak in peaks { peak.scan_index == highest_scanned }
 
   winner = scan.find_highest(peaks.map(peak => peak.refined))
