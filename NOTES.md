@@ -10,3 +10,12 @@ None.
 4. Every peak of the scan is refined and compared, so a lesser peak never wins.
 5. No scanned point beats the answer, and the report gives the resolution that was really scanned.
 6. A mistake in my file is refused, with its line. No module is skipped, and no value is guessed.
+
+## Other rules
+- Of peaks with exactly equal power, the one at the lowest current wins.
+- Either end of the scan can be a peak, and a run of equal powers counts as one.
+- A string with no light isn't an error. Its answer is 0 W at 0 A.
+- A missing bracket at any scanned or refined current stops the run, even far from the answer.
+- Figures are rounded to six significant digits, after all comparing is done. Brackets are shown in full.
+- Column names ignore case. Blank lines, a byte-order mark and spaces around a cell are ignored.
+- A file with no modules is refused, and only a file's first mistake is reported.
