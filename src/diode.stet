@@ -47,19 +47,30 @@ pub spec fn Module.has_root_in(self, current: F64, bracket: Bracket) -> Bool {
 // No float lies between the ends.
 pub spec fn Bracket.is_tight(self) -> Bool { @high.ordered_bits() <= @low.ordered_bits() + 1 }
 
+// Doubles a number by adding 1 to its exponent, since the prover can't see that `number * 2.0` is
+// always larger. A subnormal number grows faster, which does no harm.
+fn doubled(number: Positive) -> F64 {
+  claim result > number or not result.is_finite()
+
+  F64.from_ordered_bits(number.ordered_bits() + (1 << 52))
+}
+
 // Searches upward from the bypass diode's limit, through 0 and doublings of the voltage scale.
 fn Module.find_bracket(self, current: F64) -> Bracket? {
   claim if result is some(bracket) {
     @has_root_in(current, bracket) and bracket.low >= -@bypass_drop
   }
 
+  claim terminates
+
   var low: F64 = -@bypass_drop, high = 0.0
   while high.is_finite() and @surplus(current, low) >= 0.0 {
-    invariant -@bypass_drop <= low <= high and high >= 0.0
+    invariant not high.is_finite() or (-@bypass_drop <= low <= high and high >= 0.0)
+    decreases if high.is_finite() { Int(F64.infinity().bits()) - Int(high.abs().bits()) } else { 0 }
 
     if @surplus(current, high) <= 0.0 { return Bracket { low, high } }
     low = high
-    high = if high == 0.0 { @voltage_scale } else { high * 2.0 }
+    high = if high == 0.0 { @voltage_scale } else { doubled(high) }
   }
 
   none
@@ -110,6 +121,8 @@ pub fn Module.state_at(self, current: F64) -> State? {
   }
 
   claim if result is some(state) { @voltage_in(state) >= -@bypass_drop }
+  claim never panics
+  claim terminates
 
   if @surplus(current, -@bypass_drop) < 0.0 { return :bypassed }
   :solved(try @bisect(current, try @find_bracket(current)))

@@ -49,3 +49,14 @@ test "there's no bracket if the root or the junction's voltage is too large for 
   expect unsolvable().state_at(0.0) is none
   expect Module { ..panel(9.0), series_resistance: 1e308 }.state_at(5.0) is none
 }
+
+test "a bracket is found from the smallest voltage scale" {
+  module = Module { ..panel(9.0), voltage_scale: 5e-324 }
+  expect volts(module, 1.0).is_near(-0.3, 1e-12)
+}
+
+test "doubling is exact, up to where it overflows" {
+  number = each(1e-300, 1.5, 8e307)
+  expect doubled(number) == number * 2.0
+  expect not doubled(each(9e307, F64.max_value())).is_finite()
+}
