@@ -29,6 +29,10 @@ pub fn Solution.answer(self) -> Point { @peaks[@winner].refined }
 
 const golden_section = 0.381_966_011_250_105_1  // (3 - sqrt(5)) / 2
 
+spec fn floats_between(low: F64, high: F64) -> Int {
+  max(Int(high.ordered_bits()) - Int(low.ordered_bits()), 0)
+}
+
 // A golden-section search between the peak's neighbors, until the floats run out. It needs no
 // slope, which jumps where a bypass diode turns on, and it only ever moves to a higher point.
 fn refine(modules: [Module], points: [Point], index: Size) -> Point {
@@ -37,14 +41,21 @@ fn refine(modules: [Module], points: [Point], index: Size) -> Point {
     series.is_on_curve(modules, result) and result.power >= points[index].power
   }
 
+  claim terminates
+
   var best = points[index]
   var low = points[max(index - 1, 0)].current
   var high = points[min(index + 1, points.size - 1)].current
   loop {
+    invariant best.power.is_finite()
+
+    // Each pass finds more power, or else leaves fewer floats to search.
+    decreases (floats_between(best.power, F64.infinity()), floats_between(low, high))
+
     is_wider_above = high - best.current > best.current - low
     far_end = if is_wider_above { high } else { low }
     current = best.current + (far_end - best.current) * golden_section
-    if current == best.current { return best }
+    if current == best.current or not (low < current < high) { return best }
 
     probe = series.point_at(modules, current)
     if probe.power > best.power {
@@ -94,6 +105,9 @@ pub fn solve(modules: [Module], steps: scan.Steps) -> Solution {
     scan.is_scan_of(modules, steps, result.points)
       and every peak in result.peaks { is_refinement(modules, result.points, peak) }
   }
+
+  claim never panics
+  claim terminates
 
   points = scan.scan(modules, steps)
   peaks = refine_peaks(modules, points)
