@@ -44,28 +44,53 @@ pub spec fn Module.has_root_in(self, current: F64, bracket: Bracket) -> Bool {
     and @surplus(current, bracket.high) <= 0.0
 }
 
+spec fn Module.is_in_range(self, bracket: Bracket) -> Bool {
+  bracket.low >= -@bypass_drop and bracket.high.is_finite()
+}
+
 // No float lies between the ends.
 pub spec fn Bracket.is_tight(self) -> Bool { @high.ordered_bits() <= @low.ordered_bits() + 1 }
+
+// Twice a voltage above this may be too large for a float.
+const largest_to_double = 8.9e307
+
+// The equation has no sign at this voltage, or its root is higher still and out of reach.
+pub spec fn Module.overflows_at(self, current: F64, voltage: F64) -> Bool {
+  voltage.is_finite()
+    and voltage >= -@bypass_drop
+    and (@surplus(current, voltage).is_nan()
+      or (@surplus(current, voltage) > 0.0 and voltage > largest_to_double))
+}
+
+pub spec fn Module.overflows(self, current: F64) -> Bool {
+  any voltage: F64 { @overflows_at(current, voltage) }
+}
 
 // Doubles a number by adding 1 to its exponent, since the prover can't see that `number * 2.0` is
 // always larger. A subnormal number grows faster, which does no harm.
 fn doubled(number: Positive) -> F64 {
   claim result > number or not result.is_finite()
+  claim result.is_finite() or number > largest_to_double
 
   F64.from_ordered_bits(number.ordered_bits() + (1 << 52))
 }
 
 // Searches upward from the bypass diode's limit, through 0 and doublings of the voltage scale.
 fn Module.find_bracket(self, current: F64) -> Bracket? {
-  claim if result is some(bracket) {
-    @has_root_in(current, bracket) and bracket.low >= -@bypass_drop
-  }
-
+  proved require not (@surplus(current, -@bypass_drop) < 0.0)
+  claim if result is some(bracket) { @has_root_in(current, bracket) and @is_in_range(bracket) }
+  claim if result is none { @overflows(current) }
   claim terminates
 
   var low: F64 = -@bypass_drop, high = 0.0
   while high.is_finite() and @surplus(current, low) >= 0.0 {
-    invariant not high.is_finite() or (-@bypass_drop <= low <= high and high >= 0.0)
+    invariant low.is_finite() and low >= -@bypass_drop and not (@surplus(current, low) < 0.0)
+    invariant if high.is_finite() {
+      low <= high and high >= 0.0
+    } else {
+      @overflows_at(current, low)
+    }
+
     decreases if high.is_finite() { Int(F64.infinity().bits()) - Int(high.abs().bits()) } else { 0 }
 
     if @surplus(current, high) <= 0.0 { return Bracket { low, high } }
@@ -73,17 +98,19 @@ fn Module.find_bracket(self, current: F64) -> Bracket? {
     high = if high == 0.0 { @voltage_scale } else { doubled(high) }
   }
 
+  prove @overflows_at(current, low)
   none
 }
 
 // Halves the count of floats in the bracket, and not its width, so 64 passes are enough at any
 // scale and there's no tolerance to choose.
 fn Module.bisect(self, current: F64, start: Bracket) -> Bracket? {
-  proved require @has_root_in(current, start)
+  proved require @has_root_in(current, start) and @is_in_range(start)
   claim if result is some(bracket) {
-    @has_root_in(current, bracket) and bracket.is_tight() and start.low <= bracket.low
+    @has_root_in(current, bracket) and bracket.is_tight() and @is_in_range(bracket)
   }
 
+  claim if result is none { @overflows(current) }
   claim terminates
 
   var low = start.low, high = start.high
@@ -106,6 +133,12 @@ fn Module.bisect(self, current: F64, start: Bracket) -> Bracket? {
 pub type State = bypassed | solved(Bracket)
 
 pub fn Module.voltage_in(self, state: State) -> F64 {
+  claim if state is :solved(bracket) {
+    identical(result, bracket.high)
+  } else {
+    result == -@bypass_drop
+  }
+
   match state {
     :bypassed => -@bypass_drop
     :solved(bracket) => bracket.high
@@ -121,6 +154,9 @@ pub fn Module.state_at(self, current: F64) -> State? {
   }
 
   claim if result is some(state) { @voltage_in(state) >= -@bypass_drop }
+
+  // It only gives up if the numbers are too large for floats.
+  claim if result is none { @overflows(current) }
   claim never panics
   claim terminates
 

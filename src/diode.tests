@@ -60,3 +60,26 @@ test "doubling is exact, up to where it overflows" {
   expect doubled(number) == number * 2.0
   expect not doubled(each(9e307, F64.max_value())).is_finite()
 }
+
+type Exponent = Int where -100 <= it <= 100
+
+// state_at is proved to give up only where a module overflows, and this shows that it takes absurd
+// values to get there. The prover can't follow exp.
+test "values from 1e-100 to 1e100 never overflow" (exponents: [Exponent; 7], voltage: F64) {
+  values = exponents.map(exponent => 10.0.powi(exponent))
+  module = Module {
+    light_current: values[0],
+    saturation_current: values[1],
+    voltage_scale: values[2],
+    series_resistance: values[3],
+    shunt_resistance: values[4],
+    bypass_drop: values[5],
+  }
+
+  current = each(0.0, values[6], module.light_current)
+  expect module.state_at(current) is not none
+  expect module.surplus(current, largest_to_double) < 0.0
+  if voltage.is_finite() and voltage >= -module.bypass_drop {
+    expect not module.surplus(current, voltage).is_nan()
+  }
+}
