@@ -31,6 +31,12 @@ pub fn unsolvable() -> Module {
   Module { ..panel(9.0), voltage_scale: 1e308, shunt_resistance: 1e308 }
 }
 
+// It has a voltage at 0 A and is bypassed at 1 A, but overflows at the first current that refining
+// tries between them.
+pub fn unsolvable_when_refined() -> Module {
+  Module { ..linear(1.0, 1.4e308), voltage_scale: 1.5e308, series_resistance: 1e308 }
+}
+
 type Digit = Int where 0 <= it <= 9
 
 // A module for generated tests: from one cell to a large panel, dark or bright, sound or damaged.

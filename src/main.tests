@@ -1,7 +1,7 @@
 // These tests run the real main on a simulated machine.
 import tasks
 import server/scenarios { CommandResult, run_command }
-import ./helpers { file_of, header, panel, unsolvable }
+import ./helpers { file_of, header, panel, unsolvable, unsolvable_when_refined }
 
 const roof: [u8] = embed "../examples/roof.csv"
 
@@ -39,6 +39,11 @@ test "a wrong --steps is refused" with scenarios {
 test "a missing bracket is reported, with no answer" with scenarios {
   expect run_on(file_of([panel(9.0), unsolvable()]))
     == refusal(1, "module 2: no bracket was found for its voltage at 0 A")
+}
+
+test "a bracket that's only missing at a refined current is reported too" with scenarios {
+  expect run_on(file_of([panel(1.0), unsolvable_when_refined()]), "--steps 1 in.csv")
+    == refusal(1, "module 2: no bracket was found for its voltage at 0.381966 A")
 }
 
 test "a mistake in the file is reported" with scenarios {

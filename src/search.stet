@@ -33,12 +33,25 @@ spec fn floats_between(low: F64, high: F64) -> Int {
   max(Int(high.ordered_bits()) - Int(low.ordered_bits()), 0)
 }
 
+pub spec fn is_between_neighbors(points: [Point], index: Size, current: F64) -> Bool {
+  index < points.size
+    and points[max(index - 1, 0)].current <= current
+    and current <= points[min(index + 1, points.size - 1)].current
+}
+
 // A golden-section search between the peak's neighbors, until the floats run out. It needs no
 // slope, which jumps where a bypass diode turns on, and it only ever moves to a higher point.
 fn refine(modules: [Module], points: [Point], index: Size) -> Point {
   proved require index < points.size and series.is_on_curve(modules, points[index])
+  proved require scan.is_in_order(points)
   claim if succeeds {
     series.is_on_curve(modules, result) and result.power >= points[index].power
+  }
+
+  claim if succeeds { is_between_neighbors(points, index, result.current) }
+  claim if fails failure {
+    series.is_real_failure(modules, failure)
+      and is_between_neighbors(points, index, failure.current())
   }
 
   claim terminates
@@ -47,7 +60,8 @@ fn refine(modules: [Module], points: [Point], index: Size) -> Point {
   var low = points[max(index - 1, 0)].current
   var high = points[min(index + 1, points.size - 1)].current
   loop {
-    invariant best.power.is_finite()
+    invariant best.power.is_finite() and is_between_neighbors(points, index, best.current)
+    invariant is_between_neighbors(points, index, low) and is_between_neighbors(points, index, high)
 
     // Each pass finds more power, or else leaves fewer floats to search.
     decreases (floats_between(best.power, F64.infinity()), floats_between(low, high))
@@ -73,10 +87,12 @@ pub spec fn is_refinement(modules: [Module], points: [Point], peak: Peak) -> Boo
   peak.scan_index < points.size
     and series.is_on_curve(modules, peak.refined)
     and peak.refined.power >= points[peak.scan_index].power
+    and is_between_neighbors(points, peak.scan_index, peak.refined.current)
 }
 
 fn refine_peaks(modules: [Module], points: [Point]) -> List<Peak> {
   proved require every point in points { series.is_on_curve(modules, point) }
+  proved require scan.is_in_order(points)
   claim if succeeds {
     every peak in result { is_refinement(modules, points, peak) }
   }
@@ -87,6 +103,12 @@ fn refine_peaks(modules: [Module], points: [Point]) -> List<Peak> {
         any peak in result { peak.scan_index == index }
       }
     }
+  }
+
+  claim if fails failure {
+    series.is_real_failure(modules, failure)
+      and points.size > 0
+      and points[0].current <= failure.current() <= points[points.size - 1].current
   }
 
   var peaks = List<Peak>()
@@ -106,6 +128,11 @@ pub fn solve(modules: [Module], steps: scan.Steps) -> Solution {
       and every peak in result.peaks { is_refinement(modules, result.points, peak) }
   }
 
+  // A missing bracket or an overflow at any current that's tried leaves no answer.
+  claim if succeeds { series.point_at never failed }
+
+  // Nothing else does.
+  claim if fails failure { scan.is_failure_in_range(modules, failure) }
   claim never panics
   claim terminates
 

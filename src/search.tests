@@ -1,4 +1,4 @@
-import ./helpers { Sample, linear, panel, unsolvable }
+import ./helpers { Sample, linear, panel, unsolvable, unsolvable_when_refined }
 
 test "a straight line peaks at half its current, however coarse the scan" {
   answer = solve([linear(4.0, 10.0)], each(1, 2, 3, 1000)).answer()
@@ -43,6 +43,18 @@ test "a peak that's far inside the first step is found" {
 
 test "a missing bracket leaves no answer" {
   expect solve([panel(9.0), unsolvable()], 10) fails series.SolveError.no_bracket(1, _)
+}
+
+test "a missing bracket at a refined current leaves no answer" {
+  modules = [panel(1.0), unsolvable_when_refined()]
+  expect scan.scan(modules, 1) succeeds
+  expect solve(modules, 1) fails series.SolveError.no_bracket(1, _)
+}
+
+test "a power that overflows at a refined current leaves no answer" {
+  modules = [Module { ..linear(1e200, 1.0), voltage_scale: 1e200 }]
+  expect scan.scan(modules, 1) succeeds
+  expect solve(modules, 1) fails series.SolveError.power_overflow(_)
 }
 
 test "each refined peak is a summit of the curve" (samples: [Sample; 3], steps: u8) {

@@ -17,16 +17,43 @@ pub spec fn is_on_curve(modules: [Module], point: Point) -> Bool {
     and point.power == point.current * point.voltage
 }
 
+pub spec fn has_every_voltage(modules: [Module], current: F64) -> Bool {
+  every module in modules { module.state_at(current) is not none }
+}
+
+pub spec fn SolveError.current(self) -> F64 {
+  match self {
+    :no_bracket(_, current) | :power_overflow(current) => current
+  }
+}
+
+// What the failure says is true. If it names a module, that's the first one with no bracket.
+pub spec fn is_real_failure(modules: [Module], failure: SolveError) -> Bool {
+  match failure {
+    :no_bracket(index, current) => index < modules.size
+      and modules[index].state_at(current) is none
+      and modules[index].overflows(current)
+      and has_every_voltage(modules[..index], current)
+    :power_overflow(current) => has_every_voltage(modules, current)
+      and not (current * total_voltage(modules, current)).is_finite()
+  }
+}
+
 pub fn state_of(modules: [Module], module_index: Size, current: F64) -> diode.State {
   modules[module_index].state_at(current) else fail SolveError.no_bracket(module_index, current)
 }
 
 pub fn point_at(modules: [Module], current: F64) -> Point {
   claim if succeeds { result.current == current and is_on_curve(modules, result) }
+  claim if succeeds { has_every_voltage(modules, current) }
+  claim if fails failure {
+    identical(failure.current(), current) and is_real_failure(modules, failure)
+  }
 
   var voltage = 0.0
   for index, module in modules {
     invariant identical(voltage, total_voltage(modules[..index], current))
+    invariant has_every_voltage(modules[..index], current)
 
     voltage += module.voltage_in(state_of(modules, index, current))
   }

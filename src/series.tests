@@ -11,7 +11,8 @@ test "a bypassed module costs only its drop" {
   expect point_at([panel(9.0), panel(2.0)], 8.0).voltage == alone.voltage - 0.5
 }
 
-test "a failure names the module" {
+test "a failure names the first module that has no bracket" {
+  expect point_at([unsolvable(), unsolvable()], 1.0) fails SolveError.no_bracket(0, _)
   expect point_at([panel(9.0), unsolvable()], 1.0) fails SolveError.no_bracket(1, _)
 }
 
