@@ -13,7 +13,7 @@ None.
 
 ## Other rules
 - Of peaks with exactly equal power, the one at the lowest current wins.
-- Either end of the scan can be a peak, and a run of equal powers counts as one.
+- Either end of the scan can be a peak, and a run of equal powers counts as one. Such a run is a peak if the scan starts with it or rises to it, even if the scan rises again after it.
 - A string with no light isn't an error. Its answer is 0 W at 0 A.
 - A missing bracket at any scanned or refined current stops the run, even far from the answer.
 - Figures are rounded to six significant digits, after all comparing is done. Brackets are shown in full.

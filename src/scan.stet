@@ -88,6 +88,20 @@ pub fn is_peak(points: [Point], index: Size) -> Bool {
     (other - index).abs() == 1 and not (points[other].power < points[index].power)
   }
 
+  // A point that has a higher neighbor is never a peak, and nor is the rest of a level run.
+  claim if result {
+    every other in 0..points.size {
+      if (other - index).abs() == 1 { not (points[other].power > points[index].power) }
+    }
+  }
+
+  claim if result and index > 0 { points[index - 1].power != points[index].power }
+
+  // A level run is a peak if the scan starts with it or rises to it.
+  claim if index + 1 < points.size and points[index + 1].power == points[index].power {
+    result == (index == 0 or points[index - 1].power < points[index].power)
+  }
+
   power = points[index].power
   rises_to_it = index == 0 or points[index - 1].power < power
   rises_after_it = index + 1 < points.size and points[index + 1].power > power
@@ -98,6 +112,7 @@ pub fn is_peak(points: [Point], index: Size) -> Bool {
 pub fn find_highest(points: [Point]) -> Size {
   proved require points.size > 0 and every point in points { point.power.is_finite() }
   claim result < points.size and every point in points { point.power <= points[result].power }
+  claim every point in points[..result] { point.power < points[result].power }
   claim is_peak(points, result)
 
   var highest: Size = 0

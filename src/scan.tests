@@ -26,6 +26,12 @@ test "peaks are found in the middle, at the ends and on level ground" {
   expect peaks_of([0.0, 0.0]) == [0]
 }
 
+// The curve can rise above both of two equal points, so a run that the scan rises to is refined.
+test "a level run is a peak after a rise, whatever follows it, and never after a fall" {
+  expect peaks_of([0.0, 2.0, 2.0, 3.0]) == [1, 3]
+  expect peaks_of([3.0, 2.0, 2.0, 1.0]) == [0]
+}
+
 test "the highest of equal points is the first" {
   points = [0.0, 5.0, 1.0, 5.0].map(power => Point { current: 1.0, voltage: power, power })
   expect find_highest(points) == 1

@@ -24,8 +24,35 @@ pub type Solution {
       any peak in @peaks { peak.scan_index == index }
     }
   }
+  // Only peaks are listed, once each and in order of current.
+  claim every peak in @peaks { is_scan_peak(@points, peak) }
+  claim is_in_order(@peaks)
+  // Of peaks with equal power, the one at the lowest current wins.
+  claim every peak in @peaks[..@winner] { peak.refined.power < @peaks[@winner].refined.power }
 
-pub fn Solution.answer(self) -> Point { @peaks[@winner].refined }
+pub spec fn is_scan_peak(points: [Point], peak: Peak) -> Bool {
+  peak.scan_index < points.size and scan.is_peak(points, peak.scan_index)
+}
+
+pub spec fn is_in_order(peaks: [Peak]) -> Bool {
+  every later in 0..peaks.size {
+    every earlier in 0..later {
+      peaks[earlier].scan_index < peaks[later].scan_index
+        and peaks[earlier].refined.current <= peaks[later].refined.current
+    }
+  }
+}
+
+pub fn Solution.answer(self) -> Point {
+  claim any peak in @peaks { identical(peak.refined, result) }
+  claim every point in @points { point.power <= result.power }
+  claim every peak in @peaks { peak.refined.power <= result.power }
+  claim every peak in @peaks {
+    not (peak.refined.power == result.power and peak.refined.current < result.current)
+  }
+
+  @peaks[@winner].refined
+}
 
 const golden_section = 0.381_966_011_250_105_1  // (3 - sqrt(5)) / 2
 
@@ -94,8 +121,12 @@ fn refine_peaks(modules: [Module], points: [Point]) -> List<Peak> {
   proved require every point in points { series.is_on_curve(modules, point) }
   proved require scan.is_in_order(points)
   claim if succeeds {
-    every peak in result { is_refinement(modules, points, peak) }
+    every peak in result {
+      is_scan_peak(points, peak) and is_refinement(modules, points, peak)
+    }
   }
+
+  claim if succeeds { is_in_order(result) }
 
   claim if succeeds {
     every index in 0..points.size {
@@ -113,6 +144,13 @@ fn refine_peaks(modules: [Module], points: [Point]) -> List<Peak> {
 
   var peaks = List<Peak>()
   for scan_index in 0..points.size {
+    invariant is_in_order(peaks)
+    invariant every peak in peaks {
+      peak.scan_index < scan_index
+        and is_scan_peak(points, peak)
+        and is_refinement(modules, points, peak)
+    }
+
     if scan.is_peak(points, scan_index) {
       peaks.push(Peak { scan_index, refined: refine(modules, points, scan_index) })
     }
@@ -121,7 +159,6 @@ fn refine_peaks(modules: [Module], points: [Point]) -> List<Peak> {
   peaks
 }
 
-// Of peaks with equal power, the one at the lowest current wins.
 pub fn solve(modules: [Module], steps: scan.Steps) -> Solution {
   claim if succeeds {
     scan.is_scan_of(modules, steps, result.points)

@@ -30,6 +30,13 @@ test "a peak that a coarse scan hides is under its ceiling, and a finer scan fin
   expect solve(modules, 14).answer().power.is_near(28.09, 1e-9)
 }
 
+// Below 2 A, V = 12 - 4 I, which peaks at 9 W. Above it, V = 6 - I, which also peaks at 9 W.
+test "of peaks with exactly equal power, the one at the lowest current wins" {
+  solution = solve([linear(2.0, 3.0), linear(6.0, 1.0)], 12)
+  expect solution.peaks.map(peak => peak.refined.power) == [9.0, 9.0]
+  expect solution.answer() == Point { current: 1.5, voltage: 6.0, power: 9.0 }
+}
+
 test "a dark string gives no power" {
   solution = solve([panel(0.0), panel(0.0)], 10)
   expect solution.answer() == Point { current: 0.0, voltage: 0.0, power: 0.0 }
