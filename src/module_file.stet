@@ -83,8 +83,16 @@ fn read_module(row: csv.Reader) -> Module {
   }
 }
 
+// Strict CSV allows no spaces on a blank line or around a quoted cell. Line numbers stay the same.
+fn to_strict_csv(text: Str) -> Text {
+  lines = text.trim_prefix("\u{feff}").split('\n')
+  emptied = lines.map(line => if line.trim().is_empty() { "" } else { line }).join("\n")
+  csv.repair(emptied, ',', csv.Leniency { trim_around_quotes: true })
+}
+
 fn read_rows(text: Str) -> ModuleFile {
-  var reader = csv.named_reader(text, ',')
+  strict = to_strict_csv(text)
+  var reader = csv.named_reader(strict, ',')
   reader.rename_columns(heading => heading.trim().lower_ascii())
   check_header(reader)
 

@@ -19,6 +19,19 @@ test "columns come in any order, as a spreadsheet saves them" {
   expect file.names == ["roof, east"]
 }
 
+test "a line with only spaces is blank" {
+  blank = each(" ", "\t", "  \r")
+  row = "9,1e-10,1.5,0.3,400,0.5"
+  expect parse("{blank}\n{header}\n{row}\n{blank}\n{row}\n  ").modules == [panel(9.0), panel(9.0)]
+  expect parse("\u{feff}{blank}\n{header}\n{row}").modules == [panel(9.0)]
+  expect refusal("{header}\n{blank}\n-{row}") == "line 3: light_current can't be negative"
+}
+
+test "spaces around a quoted cell are ignored" {
+  file = parse("name,{header}\n \"roof, east\" , \"9\",1e-10,1.5,0.3,400,0.5\n west ,9,1,1,1,1,1")
+  expect file.names == ["roof, east", "west"] and file.modules[0] == panel(9.0)
+}
+
 test "a value that's out of range is refused, with its line" {
   start = "{header}\n9,1e-10,1.5,0.3,400,0.5\n\n"
   expect refusal("{start}-1,1e-10,1.5,0.3,400,0.5") == "line 4: light_current can't be negative"
