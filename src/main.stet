@@ -29,8 +29,8 @@ fn stop(exit_code: u8, message: Str) -> u8 {
 
 fn main() -> u8 {
   options = cli.read<Options>("shaded-string") catch e { return cli.report(e) }
-  text = io.read_text(options.file.path()) catch e { return stop(bad_input, "{e}") }
-  file = module_file.parse(text) catch e { return stop(bad_input, e.message()) }
+  contents = io.read(options.file.path()) catch e { return stop(bad_input, "{e}") }
+  file = module_file.parse(contents) catch e { return stop(bad_input, e.message()) }
   solution = search.solve(file.modules, options.steps) catch e {
     return stop(unsolved, report.describe_failure(file, e))
   }

@@ -51,14 +51,19 @@ test "a mistake in the file is reported" with scenarios {
     == refusal(2, "line 2: bypass_drop can't be negative")
 }
 
+test "a name that was saved in Latin-1 is refused, with its line" with scenarios {
+  expect run_on(concat(["name,{header}\nS", [0xfc], "d,9,1e-10,1.5,0.3,400,0.5\n"]))
+    == refusal(2, "line 2: it isn't UTF-8 text")
+}
+
 test "a missing file is reported" with scenarios {
   expect run_on(roof, "other.csv") == refusal(2, "\"other.csv\": no such file or folder")
 }
 
-// Returns the report or the message. Whatever the text, it has to do that without a panic or a
+// Returns the report or the message. Whatever the file, it has to do that without a panic or a
 // hang.
-fn respond_to(text: Str) -> Text {
-  file = module_file.parse(text) catch e { return e.message() }
+fn respond_to(contents: [u8]) -> Text {
+  file = module_file.parse(contents) catch e { return e.message() }
   solution = search.solve(file.modules, 5) catch e { return report.describe_failure(file, e) }
   report.describe(file, solution)
 }
@@ -67,7 +72,7 @@ test "a damaged file gets a report or a message" (position: u16, new_byte: u8?) 
   var input = copy roof
   index = Int(position) % input.size
   if new_byte is some(byte) { input[index] = byte } else { input.truncate(index) }
-  _ = tasks.isolated(limits: tasks.Limits { cpu: :total(5s) }, () => respond_to(input.utf8_lossy()))
+  _ = tasks.isolated(limits: tasks.Limits { cpu: :total(5s) }, () => respond_to(input))
 }
 
 table Extreme | text: Str {

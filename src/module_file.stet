@@ -15,6 +15,7 @@ pub type Column =
   | bypass_drop
 
 pub type Mistake =
+  | not_utf8
   | bad_csv(csv.ErrorKind)
   | unknown_column(Text)
   | missing_column(Column)
@@ -27,6 +28,7 @@ pub data InvalidFile { line: Size, mistake: Mistake }
 
 pub fn InvalidFile.message(self) -> Text {
   reason = match @mistake {
+    :not_utf8 => "it isn't UTF-8 text"
     :bad_csv(kind) => "{kind.message()}"
     :unknown_column(heading) =>
       "\"{heading}\" isn't a column; they are {Column.all.map(column => "{column}").join(", ")}"
@@ -106,8 +108,22 @@ fn read_rows(text: Str) -> ModuleFile {
   ModuleFile { names, modules }
 }
 
-pub fn parse(text: Str) -> ModuleFile {
+fn parse_text(text: Str) -> ModuleFile {
   read_rows(text) catch csv.ParseError(error) {
     fail InvalidFile { line: error.line, mistake: :bad_csv(error.kind) }
   }
+}
+
+pub fn parse(contents: [u8]) -> ModuleFile {
+  if contents.utf8() is some(text) { return parse_text(text) }
+
+  lines = contents.split('\n').list()
+  index = lines.find_where(line => line.utf8() is none) else panic("some line isn't UTF-8")
+
+  // A mistake on an earlier line is the one to report.
+  _ = parse_text(contents.utf8_lossy()) catch e {
+    if e.line <= index { fail e }
+  }
+
+  fail InvalidFile { line: index + 1, mistake: :not_utf8 }
 }

@@ -1,7 +1,7 @@
 import ./helpers { Sample, header, panel }
 
-fn refusal(text: Str) -> Text {
-  _ = parse(text) catch e { return e.message() }
+fn refusal(contents: [u8]) -> Text {
+  _ = parse(contents) catch e { return e.message() }
   "accepted"
 }
 
@@ -67,4 +67,13 @@ test "a row has to have a cell for each column" {
 
 test "a file needs a module" {
   expect refusal(each("", "\n", header)) == "the file has no modules"
+}
+
+test "bytes that aren't UTF-8 are a mistake on their line, unless an earlier line has one" {
+  row = "9,1e-10,1.5,0.3,400,0.5\n"
+  expect refusal([0xff, 0xfe, 'n', 0]) == "line 1: it isn't UTF-8 text"
+  expect refusal(concat(["{header}\n{row}\n", [0xa0], "{row}-{row}"]))
+    == "line 4: it isn't UTF-8 text"
+  expect refusal(concat(["{header}\n-{row}", [0xa0], row]))
+    == "line 2: light_current can't be negative"
 }
