@@ -22,6 +22,7 @@ pub type Mistake =
   | not_a_number(Column, Text)
   | negative(Column)
   | not_positive(Column)
+  | row_in_name
   | no_modules
 
 pub data InvalidFile { line: Size, mistake: Mistake }
@@ -36,6 +37,7 @@ pub fn InvalidFile.message(self) -> Text {
     :not_a_number(column, cell) => "{column} must be a finite number, not \"{cell}\""
     :negative(column) => "{column} can't be negative"
     :not_positive(column) => "{column} must be above 0"
+    :row_in_name => "a quote in the name isn't closed until a later row"
     :no_modules => return "the file has no modules"
   }
 
@@ -85,6 +87,14 @@ fn read_module(row: csv.Reader) -> Module {
   }
 }
 
+// Stray quotes in two names, such as ditto marks, make valid CSV in which one name holds a whole
+// row's cells. That would skip a module.
+fn read_name(row: csv.Reader) -> Text {
+  cell = row.get(Column.name.name) else ""
+  if cell.has('\n') and cell.count(",") >= row.names.size - 1 { fail invalid(row, :row_in_name) }
+  cell.trim()
+}
+
 // Strict CSV allows no spaces on a blank line or around a quoted cell. Line numbers stay the same.
 fn to_strict_csv(text: Str) -> Text {
   lines = text.trim_prefix("\u{feff}").split('\n')
@@ -100,8 +110,8 @@ fn read_rows(text: Str) -> ModuleFile {
 
   var names = List<Text>(), modules = List<Module>()
   while reader.next() {
+    names.push(read_name(reader))
     modules.push(read_module(reader))
-    names.push((reader.get(Column.name.name) else "").trim())
   }
 
   if modules.is_empty() { fail invalid(reader, :no_modules) }

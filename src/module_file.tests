@@ -77,3 +77,15 @@ test "bytes that aren't UTF-8 are a mistake on their line, unless an earlier lin
   expect refusal(concat(["{header}\n-{row}", [0xa0], row]))
     == "line 2: light_current can't be negative"
 }
+
+test "stray quotes can't hide a row inside a name" {
+  row = "9,1e-10,1.5,0.3,400,0.5"
+  message = "line 2: a quote in the name isn't closed until a later row"
+  expect refusal("name,{header}\n\",{row}\n\",{row}\n") == message
+  expect refusal("{header},name\n{row},\"north\n{row},south\"\n") == message
+}
+
+test "a name can still have a line break, or many commas" {
+  name = each("roof,\neast", "1,2,3,4,5,6,7")
+  expect parse("name,{header}\n\"{name}\",9,1e-10,1.5,0.3,400,0.5").names == [name]
+}
