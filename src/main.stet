@@ -28,6 +28,20 @@ fn stop(exit_code: u8, message: Str) -> u8 {
 }
 
 fn main() -> u8 {
+  // A report is only made of the solution for the file's own modules, at the steps that were asked.
+  claim before report.describe(file, solution) {
+    last module_file.parse returned parsed
+      and identical(parsed, file)
+      and last search.solve returned solved
+      and identical(solved, solution)
+  }
+
+  claim before search.solve(modules, steps) {
+    last module_file.parse returned parsed
+      and identical(parsed.modules[..], modules)
+      and any cli.read<Options>(_, _, _, _, _) returned options { options.steps == steps }
+  }
+
   options = cli.read<Options>("shaded-string") catch e { return cli.report(e) }
   contents = io.read(options.file.path()) catch e { return stop(bad_input, "{e}") }
   file = module_file.parse(contents) catch e { return stop(bad_input, e.message()) }

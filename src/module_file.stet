@@ -103,6 +103,21 @@ fn to_strict_csv(text: Str) -> Text {
 }
 
 fn read_rows(text: Str) -> ModuleFile {
+  // There's a module for each row that the CSV reader finds. The other two calls find the header
+  // and the file's end.
+  claim if succeeds { result.modules.size == csv.Reader.next.calls.size - 2 }
+  claim if succeeds {
+    result.modules.size > 0 and last csv.Reader.next returned false
+  }
+
+  // No mistake is passed over.
+  claim if succeeds {
+    csv.Reader.next never failed
+      and read_name never failed
+      and read_number never failed
+      and read_module never failed
+  }
+
   strict = to_strict_csv(text)
   var reader = csv.named_reader(strict, ',')
   reader.rename_columns(heading => heading.trim().lower_ascii())
@@ -110,6 +125,8 @@ fn read_rows(text: Str) -> ModuleFile {
 
   var names = List<Text>(), modules = List<Module>()
   while reader.next() {
+    invariant modules.size == csv.Reader.next.calls.size - 1
+
     names.push(read_name(reader))
     modules.push(read_module(reader))
   }

@@ -89,3 +89,31 @@ test "a name can still have a line break, or many commas" {
   name = each("roof,\neast", "1,2,3,4,5,6,7")
   expect parse("name,{header}\n\"{name}\",9,1e-10,1.5,0.3,400,0.5").names == [name]
 }
+
+table BadCell | text: Str {
+  empty       | ""
+  negative    | "-1"
+  unit        | "9 A"
+  infinite    | "inf"
+  two_cells   | "0,5"
+  quote       | "9\""
+}
+
+data Row { sample: Sample, has_blank_line_above: Bool, bad_cell: BadCell?, bad_column: u8 }
+
+test "the first bad cell is refused with its line, in any row and column" (rows: List<Row>) {
+  var text = "{header}\n", first_bad_line: Int? = none
+  for row in rows {
+    if row.has_blank_line_above { text.add("\n") }
+    good_line = helpers.file_of([row.sample.module()]).trim_prefix("{header}\n").trim().text()
+    var cells = good_line.split(',').map(cell => "{cell}")
+    if row.bad_cell is some(bad) {
+      cells[Int(row.bad_column) % cells.size] = bad.text
+      first_bad_line = first_bad_line else (text.count("\n") + 1)
+    }
+
+    text.add("{cells.join(",")}\n")
+  }
+
+  if first_bad_line is some(line) { expect refusal(text).starts_with("line {line}: ") }
+}
