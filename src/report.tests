@@ -1,4 +1,4 @@
-import ./helpers { linear, panel }
+import ./helpers { Sample, linear, panel }
 import ./diode
 
 fn report_of(take file: ModuleFile, steps: scan.Steps) -> Text {
@@ -55,4 +55,72 @@ test "a failure says which module, and at what current" {
     == "module 2 (west): no bracket was found for its voltage at 0 A"
   expect describe_failure(file, :power_overflow(1e200))
     == "the power at 1e+200 A is too large to compute"
+}
+
+fn number_in(text: Str) -> F64 {
+  text.trim_chars(ascii_set("[],")).to_float() else panic("{text}")
+}
+
+// True if the text is the number to six significant digits.
+fn shows(text: Str, number: F64) -> Bool {
+  shown = number_in(text)
+  shown.is_near(number, number.abs() * 5.000_001e-6)
+    and shown.decimal_digits()?.0 is some(digits)
+    and digits.abs() < 1_000_000
+}
+
+test "the report's figures read back as the solution's" (samples: [Sample; 3], count: u8) {
+  modules = samples.map(sample => sample.module())
+  steps = Int(count) % 50 + 1
+  solution = search.solve(modules, steps)
+  text = describe(ModuleFile { names: ["a", "b", "c"], modules }, solution)
+  [heading, peak_rows, module_rows, ending] = text.split_text("\n\n").list() else panic("{text}")
+
+  answer = solution.answer()
+  words = heading.words().list()
+  expect shows(words[3], answer.power) and shows(words[6], answer.current)
+  expect shows(words[9], answer.voltage)
+
+  expect peak_rows.lines().size == 2 + solution.peaks.size
+  for index, peak in solution.peaks {
+    cells = peak_rows.lines()[2 + index].words().list()
+    expect cells[0] == "{index + 1}" and shows(cells[1], solution.points[peak.scan_index].power)
+    expect shows(cells[2], peak.refined.power) and shows(cells[3], peak.refined.current)
+    expect shows(cells[4], peak.refined.voltage)
+    expect cells.has("highest") == (index == solution.winner)
+  }
+
+  // The brackets as printed have to hold the root, so they can't be rounded.
+  expect module_rows.lines().size == 2 + modules.size
+  var total_voltage = 0.0
+  for index, module in modules {
+    cells = module_rows.lines()[2 + index].words().list()
+    voltage = if cells[3] == "bypass" { -module.bypass_drop } else { number_in(cells[5]) }
+    if cells[3] == "bracket" {
+      expect module.surplus(answer.current, number_in(cells[4])) >= 0.0
+      expect module.surplus(answer.current, voltage) <= 0.0
+      expect number_in(cells[4]).nextafter(F64.infinity()) >= voltage
+    }
+
+    expect shows(cells[2], voltage)
+    total_voltage += voltage
+  }
+
+  expect total_voltage == answer.voltage
+
+  lines = ending.lines().map(line => line.words().list())
+  highest = solution.points.max_by(point => point.power) else panic("the scan is empty")
+  expect lines[0][4] == "{steps + 1}"
+  expect shows(lines[1][5], highest.power)
+  expect shows(lines[2][3], solution.points[1].current)
+  expect shows(lines[2][8], solution.points[steps].current)
+}
+
+// The second peak is higher by about one part in a billion.
+test "peaks that look equal in the report were compared before rounding" {
+  modules = [linear(2.0 - 1e-9, 3.0), linear(6.0, 1.0)]
+  lines = report_of(ModuleFile { names: ["", ""], modules }, 12).lines().map(line => "{line}")
+  expect lines[0] == "Highest power point: 9 W at 3 A and 3 V"
+  expect lines[4] == "   1          9          9        1.5          6"
+  expect lines[5] == "   2          9          9          3          3  highest"
 }
