@@ -45,6 +45,18 @@ test "a root beyond where exp overflows is still found" {
   expect volts(module, 0.0).is_near(1.5 * (9.0.ln() - 1e-320.ln()), 1e-9)
 }
 
+test "the voltage has no jump where the diode's formula changes, or where exp overflows" {
+  exponent = each(699.9, 700.1, 709.7, 709.9, 710.1)
+  module = Module { ..panel(9.0), saturation_current: 1e-300, shunt_resistance: 1e300 }
+  light_current = (exponent + 1e-300.ln()).exp()
+  expect volts(Module { ..module, light_current }, 0.0).is_near(1.5 * exponent, 1e-9)
+}
+
+// This far below its saturation current, the diode is a resistor of 1.5 V / 1e-10 A.
+test "a nearly dark module's voltage isn't lost to rounding" {
+  expect volts(Module { ..panel(1e-25), shunt_resistance: 1e300 }, 0.0).is_near(1.5e-15, 1e-27)
+}
+
 test "there's no bracket if the root or the junction's voltage is too large for a float" {
   expect unsolvable().state_at(0.0) is none
   expect Module { ..panel(9.0), series_resistance: 1e308 }.state_at(5.0) is none

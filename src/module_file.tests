@@ -10,6 +10,10 @@ test "the modules that are written are read back in order" (first: Sample, rest:
   expect parse(helpers.file_of(modules)).modules == modules
 }
 
+test "every value in range is read exactly, however large or small" (module: Module) {
+  expect parse(helpers.file_of([module])).modules == [module]
+}
+
 test "columns come in any order, as a spreadsheet saves them" {
   file = parse(
     "\u{feff}Bypass_Drop, shunt_resistance,series_resistance,voltage_scale,saturation_current,"
