@@ -46,7 +46,7 @@ fn certificate(solution: Solution) -> Text {
   points = solution.points
   highest = points[solution.highest_scanned]
   largest_current = points[points.size - 1].current
-  spacing = largest_current / F64(points.size - 1)
+  spacing = scan.widest_step(points)
   margin = max(scan.power_ceiling(points) - solution.answer().power, 0.0)
   """
     Certified: none of the {points.size.with_commas()} scanned points beats the answer.

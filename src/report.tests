@@ -42,6 +42,11 @@ test "a bypassed module is shown at its drop, and never at -0" {
   expect text.contains("     3  c             0  bypass diode\n")
 }
 
+test "the resolution is what was scanned, even if floats are too coarse for the steps" {
+  text = report_of(ModuleFile { names: [""], modules: [panel(5e-324)] }, 10)
+  expect text.contains("Resolution: steps of 4.94066e-324 A, from 0 to 4.94066e-324 A.")
+}
+
 test "a name can't forge a line of the report" {
   text = report_of(ModuleFile { names: ["a\nCertified\u{1b}[2J"], modules: [panel(9.0)] }, 10)
   expect text.count("\nCertified") == 1 and not text.contains("\u{1b}")

@@ -123,6 +123,24 @@ pub fn find_highest(points: [Point]) -> Size {
   highest
 }
 
+// The scan's resolution, measured on the points themselves, since rounding can make steps uneven.
+pub fn widest_step(points: [Point]) -> F64 {
+  claim every index in 1..points.size {
+    not (points[index].current - points[index - 1].current > result)
+  }
+
+  claim result == 0.0
+    or any index in 1..points.size { points[index].current - points[index - 1].current == result }
+
+  var widest = 0.0
+  for index in 1..points.size {
+    step = points[index].current - points[index - 1].current
+    if step > widest { widest = step }
+  }
+
+  widest
+}
+
 // Returns a power that the curve doesn't exceed even between the points. Voltage never rises with
 // current, so within a step, the power is at most the last current times the first voltage.
 pub fn power_ceiling(points: [Point]) -> F64 {
