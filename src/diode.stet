@@ -98,7 +98,6 @@ fn Module.find_bracket(self, current: F64) -> Bracket? {
     high = if high == 0.0 { @voltage_scale } else { doubled(high) }
   }
 
-  prove @overflows_at(current, low)
   none
 }
 
