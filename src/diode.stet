@@ -109,6 +109,7 @@ fn Module.bisect(self, current: F64, start: Bracket) -> Bracket? {
     @has_root_in(current, bracket) and bracket.is_tight() and @is_in_range(bracket)
   }
 
+  claim if result is some(bracket) { start.low <= bracket.low and bracket.high <= start.high }
   claim if result is none { @overflows(current) }
   claim terminates
 
