@@ -89,6 +89,22 @@ test "stray quotes can't hide a row inside a name" {
   expect refusal("{header},name\n{row},\"north\n{row},south\"\n") == message
 }
 
+test "stray quotes can't hide a row that's short, or that ends in a lone CR" {
+  row = "9,1e-10,1.5,0.3,400,0.5"
+  contents = each(
+    "name,{header}\n\",2,1e-10,1.5,0.3,400\n\",{row}\n",
+    "{header},name\n{row},\"\n2,\"\n",
+    "name,{header}\n\",{row}\r\",{row}\n",
+  )
+  expect refusal(contents).starts_with("line 2: ")
+}
+
+test "a quote that isn't closed is a mistake on its own line, and not at the next quote" {
+  row = "9,1e-10,1.5,0.3,400,0.5"
+  expect refusal("name,{header}\n\"north,{row}\neast,{row}\n\"south\",{row}\n")
+    .starts_with("line 2: ")
+}
+
 test "a name can still have a line break, or many commas" {
   name = each("roof,\neast", "1,2,3,4,5,6,7")
   expect parse("name,{header}\n\"{name}\",9,1e-10,1.5,0.3,400,0.5").names == [name]
