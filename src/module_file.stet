@@ -103,6 +103,11 @@ fn to_strict_csv(text: Str) -> Text {
 }
 
 fn read_rows(text: Str) -> ModuleFile {
+  // No module is skipped: each line that isn't blank gives one, except for the header.
+  claim if succeeds {
+    result.modules.size == text.lines().count(line => not line.is_blank()) - 1
+  }
+
   // There's a module for each row that the CSV reader finds. The other two calls find the header
   // and the file's end.
   claim if succeeds { result.modules.size == csv.Reader.next.calls.size - 2 }

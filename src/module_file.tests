@@ -137,3 +137,42 @@ test "the first bad cell is refused with its line, in any row and column" (rows:
 
   if first_bad_line is some(line) { expect refusal(text).starts_with("line {line}: ") }
 }
+
+table Label | text: Str {
+  plain     | "north"
+  quoted    | "\"roof, east\""
+  ditto     | "\""
+  opening   | "\"north"
+  closing   | "south\""
+}
+
+type ValueCount = Int where 0 <= it <= 7
+
+// A row as someone might type it. It has a value for each column, unless `value_count` is given.
+data TypedRow { label: Label, value_count: ValueCount? }
+
+fn TypedRow.line(self, is_name_first: Bool) -> Text {
+  values: List<Text> = List.filled(@value_count else 6, "1")
+  name: List<Text> = [@label.text]
+  (if is_name_first { name + values } else { values + name }).join(",")
+}
+
+fn file_with(rows: [TypedRow], is_name_first: Bool, ending: Str = "\n") -> Text {
+  headings = if is_name_first { "name,{header}" } else { "{header},name" }
+  "{headings}\n{rows.map(row => row.line(is_name_first)).join(ending)}\n"
+}
+
+test "a file that's accepted has a module for each row that was typed" (rows: [TypedRow; 2]) {
+  contents = file_with(rows, each(true, false), each("\n", "\r\n", "\r"))
+  file = parse(contents) catch _ { return }
+  expect file.modules.size == rows.size
+}
+
+test "a file is refused at the first row that's refused by itself" (rows: [TypedRow; 3]) {
+  is_name_first = each(true, false)
+  outcome = refusal(file_with(rows, is_name_first))
+  match rows.find_where(row => refusal(file_with([row], is_name_first)) != "accepted") {
+    some(index) => expect outcome.starts_with("line {index + 2}: ")
+    none => expect outcome == "accepted"
+  }
+}
