@@ -18,6 +18,6 @@ None.
 - A missing bracket at any scanned or refined current stops the run, even far from the answer.
 - Figures are rounded to six significant digits, after all comparing is done. Brackets are shown in full.
 - Column names ignore case. Blank lines, a byte-order mark and spaces around a cell are ignored.
-- A name that has a line break and a whole row's worth of commas is refused, since stray quotes have probably joined two rows.
+- Each row is one line, which ends in LF or CR LF. A cell with a line break is refused, even in quotes, since it can't be told from stray quotes that have joined two rows.
 - The file has to be UTF-8.
 - A file with no modules is refused, and only a file's first mistake is reported.

@@ -1,4 +1,4 @@
-// Reads a string's modules from CSV text, one module to a row.
+// Reads a string's modules from CSV text, one module to a line.
 import csv
 import ./diode { Module, NonNegative, Positive }
 
@@ -22,7 +22,6 @@ pub type Mistake =
   | not_a_number(Column, Text)
   | negative(Column)
   | not_positive(Column)
-  | row_in_name
   | no_modules
 
 pub data InvalidFile { line: Size, mistake: Mistake }
@@ -30,6 +29,7 @@ pub data InvalidFile { line: Size, mistake: Mistake }
 pub fn InvalidFile.message(self) -> Text {
   reason = match @mistake {
     :not_utf8 => "it isn't UTF-8 text"
+    :bad_csv(:unclosed_quote) => "a quote isn't closed before the line ends"
     :bad_csv(kind) => "{kind.message()}"
     :unknown_column(heading) =>
       "\"{heading}\" isn't a column; they are {Column.all.map(column => "{column}").join(", ")}"
@@ -37,46 +37,77 @@ pub fn InvalidFile.message(self) -> Text {
     :not_a_number(column, cell) => "{column} must be a finite number, not \"{cell}\""
     :negative(column) => "{column} can't be negative"
     :not_positive(column) => "{column} must be above 0"
-    :row_in_name => "a quote in the name isn't closed until a later row"
     :no_modules => return "the file has no modules"
   }
 
   "line {@line}: {reason}"
 }
 
-fn invalid(row: csv.Reader, take mistake: Mistake) -> InvalidFile {
-  InvalidFile { line: row.line, mistake }
+// Each line is split by itself. CSV lets a quoted cell span lines, but then two stray quotes, such
+// as ditto marks, would hide a module inside a name. So would a lone CR between them.
+fn split_cells(text: Str, line: Size) -> List<Text> {
+  if text.has('\r') { fail InvalidFile { line, mistake: :bad_csv(:bare_cr) } }
+  strict = csv.repair(text, ',', csv.Leniency { trim_around_quotes: true })
+  rows = csv.rows(strict, ',') catch e { fail InvalidFile { line, mistake: :bad_csv(e.kind) } }
+  [cells] = rows else panic("a line that isn't blank is one row")
+  cells.map(cell => cell.trim().text())
 }
 
 // An unknown column is refused, since ignoring one such as "count" would solve the wrong string.
-fn check_header(header: csv.Reader) {
-  if header.names.is_empty() { fail invalid(header, :no_modules) }
-  for heading in header.names {
-    if Column.from_name(heading) is none { fail invalid(header, :unknown_column(heading)) }
+fn read_header(text: Str, line: Size) -> List<Column> {
+  var columns = List<Column>()
+  for cell in split_cells(text, line) {
+    heading = cell.lower_ascii()
+    column = Column.from_name(heading)
+      else fail InvalidFile { line, mistake: :unknown_column(heading) }
+    if columns.has(column) {
+      fail InvalidFile { line, mistake: :bad_csv(:duplicate_column) }
+    }
+
+    columns.push(column)
   }
 
   for column in Column.all {
-    if column != :name and not header.names.has(column.name) {
-      fail invalid(header, :missing_column(column))
+    if column != :name and not columns.has(column) {
+      fail InvalidFile { line, mistake: :missing_column(column) }
     }
   }
+
+  columns
 }
 
-fn read_number(row: csv.Reader, column: Column) -> F64 {
-  cell = (row.get(column.name) else panic("the header was checked")).trim()
+data Row { line: Size, cells: Map<Column, Text> }
+
+fn read_row(text: Str, line: Size, columns: [Column]) -> Row {
+  cells = split_cells(text, line)
+  if cells.size != columns.size {
+    fail InvalidFile { line, mistake: :bad_csv(:wrong_cell_count) }
+  }
+
+  var row = Row { line, cells: Map() }
+  for index, column in columns { row.cells[column] = cells[index] }
+  row
+}
+
+fn invalid(row: Row, take mistake: Mistake) -> InvalidFile {
+  InvalidFile { line: row.line, mistake }
+}
+
+fn read_number(row: Row, column: Column) -> F64 {
+  cell = row.cells.get(column) else panic("the header was checked")
   if cell.to_float() is some(number) and number.is_finite() { return number }
   fail invalid(row, :not_a_number(column, cell))
 }
 
-fn read_non_negative(row: csv.Reader, column: Column) -> NonNegative {
+fn read_non_negative(row: Row, column: Column) -> NonNegative {
   NonNegative.of(read_number(row, column)) else fail invalid(row, :negative(column))
 }
 
-fn read_positive(row: csv.Reader, column: Column) -> Positive {
+fn read_positive(row: Row, column: Column) -> Positive {
   Positive.of(read_number(row, column)) else fail invalid(row, :not_positive(column))
 }
 
-fn read_module(row: csv.Reader) -> Module {
+fn read_module(row: Row) -> Module {
   Module {
     light_current: read_non_negative(row, :light_current),
     saturation_current: read_positive(row, :saturation_current),
@@ -87,63 +118,42 @@ fn read_module(row: csv.Reader) -> Module {
   }
 }
 
-// Stray quotes in two names, such as ditto marks, make valid CSV in which one name holds a whole
-// row's cells. That would skip a module.
-fn read_name(row: csv.Reader) -> Text {
-  cell = row.get(Column.name.name) else ""
-  if cell.has('\n') and cell.count(",") >= row.names.size - 1 { fail invalid(row, :row_in_name) }
-  cell.trim()
-}
-
-// Strict CSV allows no spaces on a blank line or around a quoted cell. Line numbers stay the same.
-fn to_strict_csv(text: Str) -> Text {
-  lines = text.trim_prefix("\u{feff}").split('\n')
-  emptied = lines.map(line => if line.trim().is_empty() { "" } else { line }).join("\n")
-  csv.repair(emptied, ',', csv.Leniency { trim_around_quotes: true })
-}
-
-fn read_rows(text: Str) -> ModuleFile {
+fn parse_text(text: Str) -> ModuleFile {
   // No module is skipped: each line that isn't blank gives one, except for the header.
   claim if succeeds {
     result.modules.size == text.lines().count(line => not line.is_blank()) - 1
   }
 
-  // There's a module for each row that the CSV reader finds. The other two calls find the header
-  // and the file's end.
-  claim if succeeds { result.modules.size == csv.Reader.next.calls.size - 2 }
-  claim if succeeds {
-    result.modules.size > 0 and last csv.Reader.next returned false
-  }
+  claim if succeeds { result.modules.size > 0 }
 
   // No mistake is passed over.
   claim if succeeds {
-    csv.Reader.next never failed
-      and read_name never failed
+    csv.rows never failed
+      and read_header never failed
+      and read_row never failed
       and read_number never failed
       and read_module never failed
   }
 
-  strict = to_strict_csv(text)
-  var reader = csv.named_reader(strict, ',')
-  reader.rename_columns(heading => heading.trim().lower_ascii())
-  check_header(reader)
+  lines = text.lines()
+  var header: List<Column>? = none, names = List<Text>(), modules = List<Module>()
+  for index, line in lines {
+    invariant if header is none { modules.is_empty() }
+    invariant lines[..index].count(earlier => not earlier.is_blank())
+      == modules.size + if header is none { 0 } else { 1 }
 
-  var names = List<Text>(), modules = List<Module>()
-  while reader.next() {
-    invariant modules.size == csv.Reader.next.calls.size - 1
-
-    names.push(read_name(reader))
-    modules.push(read_module(reader))
+    if line.is_blank() { continue }
+    if header is some(columns) {
+      row = read_row(line, index + 1, columns)
+      names.push(row.cells.get(:name) else "")
+      modules.push(read_module(row))
+    } else {
+      header = read_header(line, index + 1)
+    }
   }
 
-  if modules.is_empty() { fail invalid(reader, :no_modules) }
+  if modules.is_empty() { fail InvalidFile { line: lines.size, mistake: :no_modules } }
   ModuleFile { names, modules }
-}
-
-fn parse_text(text: Str) -> ModuleFile {
-  read_rows(text) catch csv.ParseError(error) {
-    fail InvalidFile { line: error.line, mistake: :bad_csv(error.kind) }
-  }
 }
 
 pub fn parse(contents: [u8]) -> ModuleFile {

@@ -84,7 +84,7 @@ test "bytes that aren't UTF-8 are a mistake on their line, unless an earlier lin
 
 test "stray quotes can't hide a row inside a name" {
   row = "9,1e-10,1.5,0.3,400,0.5"
-  message = "line 2: a quote in the name isn't closed until a later row"
+  message = "line 2: a quote isn't closed before the line ends"
   expect refusal("name,{header}\n\",{row}\n\",{row}\n") == message
   expect refusal("{header},name\n{row},\"north\n{row},south\"\n") == message
 }
@@ -105,9 +105,11 @@ test "a quote that isn't closed is a mistake on its own line, and not at the nex
     .starts_with("line 2: ")
 }
 
-test "a name can still have a line break, or many commas" {
-  name = each("roof,\neast", "1,2,3,4,5,6,7")
-  expect parse("name,{header}\n\"{name}\",9,1e-10,1.5,0.3,400,0.5").names == [name]
+test "a name can have many commas, but no line break" {
+  row = "9,1e-10,1.5,0.3,400,0.5"
+  expect parse("name,{header}\n\"1,2,3,4,5,6,7\",{row}").names == ["1,2,3,4,5,6,7"]
+  expect refusal("name,{header}\n\"roof,\neast\",{row}")
+    == "line 2: a quote isn't closed before the line ends"
 }
 
 table BadCell | text: Str {
@@ -119,9 +121,9 @@ table BadCell | text: Str {
   quote       | "9\""
 }
 
-data Row { sample: Sample, has_blank_line_above: Bool, bad_cell: BadCell?, bad_column: u8 }
+data DamagedRow { sample: Sample, has_blank_line_above: Bool, bad_cell: BadCell?, bad_column: u8 }
 
-test "the first bad cell is refused with its line, in any row and column" (rows: List<Row>) {
+test "the first bad cell is refused with its line, in any row and column" (rows: List<DamagedRow>) {
   var text = "{header}\n", first_bad_line: Int? = none
   for row in rows {
     if row.has_blank_line_above { text.add("\n") }
@@ -175,4 +177,14 @@ test "a file is refused at the first row that's refused by itself" (rows: [Typed
     some(index) => expect outcome.starts_with("line {index + 2}: ")
     none => expect outcome == "accepted"
   }
+}
+
+test "a short line of quotes, commas and invisible characters is blank or refused" {
+  var line = ""
+  for _ in 0..4 {
+    line.add(each("", "\"", ",", " ", "\r", "\u{0}", "\u{feff}"))
+  }
+
+  outcome = refusal("{header}\n{line}\n9,1e-10,1.5,0.3,400,0.5")
+  expect if line.is_blank() { outcome == "accepted" } else { outcome.starts_with("line 2: ") }
 }
