@@ -36,6 +36,12 @@ test "spaces around a quoted cell are ignored" {
   expect file.names == ["roof, east", "west"] and file.modules[0] == panel(9.0)
 }
 
+test "no-break spaces around a cell are ignored, as when it's pasted from a web page" {
+  space = each("\u{a0}", "\u{202f}", "\u{3000}")
+  file = parse("name,{header}{space}\n{space}west,9{space},1e-10,1.5,0.3,{space}400,0.5\n{space}")
+  expect file.names == ["west"] and file.modules == [panel(9.0)]
+}
+
 test "a value that's out of range is refused, with its line" {
   start = "{header}\n9,1e-10,1.5,0.3,400,0.5\n\n"
   expect refusal("{start}-1,1e-10,1.5,0.3,400,0.5") == "line 4: light_current can't be negative"
