@@ -17,7 +17,7 @@ None.
 - A string with no light isn't an error. Its answer is 0 W at 0 A.
 - A missing bracket at any scanned or refined current stops the run, even far from the answer.
 - Figures are rounded to six significant digits, after all comparing is done. Brackets are shown in full.
-- Column names ignore case. Blank lines, a byte-order mark and spaces around a cell are ignored.
+- Column names ignore case. Blank lines, a byte-order mark and spaces around a cell are ignored. That includes no-break and other Unicode spaces, except outside a cell's quotes.
 - Each row is one line, which ends in LF or CR LF. A cell with a line break is refused, even in quotes, since it can't be told from stray quotes that have joined two rows.
 - The file has to be UTF-8.
 - A file with no modules is refused, and only a file's first mistake is reported.

@@ -1,5 +1,6 @@
 // Reads a string's modules from CSV text, one module to a line.
 import csv
+import unicode
 import ./diode { Module, NonNegative, Positive }
 
 // `names[i]` is the name of `modules[i]`, and may be empty.
@@ -50,7 +51,7 @@ fn split_cells(text: Str, line: Size) -> List<Text> {
   strict = csv.repair(text, ',', csv.Leniency { trim_around_quotes: true })
   rows = csv.rows(strict, ',') catch e { fail InvalidFile { line, mistake: :bad_csv(e.kind) } }
   [cells] = rows else panic("a line that isn't blank is one row")
-  cells.map(cell => cell.trim().text())
+  cells.map(cell => unicode.trim(cell).text())
 }
 
 // An unknown column is refused, since ignoring one such as "count" would solve the wrong string.
