@@ -42,6 +42,13 @@ test "a bypassed module is shown at its drop, and never at -0" {
   expect text.contains("     3  c             0  bypass diode\n")
 }
 
+// This root lies between 0 and the float just below it, so bisection ends on -0.
+test "a bracket never shows -0" {
+  module = diode.Module { ..linear(1.0, 5e-324), bypass_drop: 0.5 }
+  expect module.state_at(1.5) is some(:solved(bracket)) and bracket.high.bits() == 1 << 63
+  expect module_table(ModuleFile { names: [""], modules: [module] }, 1.5).ends_with(", 0]\n")
+}
+
 test "the resolution is what was scanned, even if floats are too coarse for the steps" {
   text = report_of(ModuleFile { names: [""], modules: [panel(5e-324)] }, 10)
   expect text.contains("Resolution: steps of 4.94066e-324 A, from 0 to 4.94066e-324 A.")
