@@ -42,6 +42,8 @@ fn main() -> u8 {
       and any cli.read<Options>(_, _, _, _, _) returned options { options.steps == steps }
   }
 
+  claim before module_file.parse(bytes) { last io.read returned saved and saved == bytes }
+
   options = cli.read<Options>("shaded-string") catch e { return cli.report(e) }
   contents = io.read(options.file.path()) catch e { return stop(bad_input, "{e}") }
   file = module_file.parse(contents) catch e { return stop(bad_input, e.message()) }

@@ -119,13 +119,15 @@ fn read_module(row: Row) -> Module {
   }
 }
 
-fn parse_text(text: Str) -> ModuleFile {
-  // No module is skipped: each line that isn't blank gives one, except for the header.
-  claim if succeeds {
-    result.modules.size == text.lines().count(line => not line.is_blank()) - 1
-  }
+// No module is skipped: each line that isn't blank gives one, except for the header.
+pub spec fn has_module_for_each_line(file: ModuleFile, text: Str) -> Bool {
+  file.modules.size == text.lines().count(line => not line.is_blank()) - 1
+}
 
-  claim if succeeds { result.modules.size > 0 }
+fn parse_text(text: Str) -> ModuleFile {
+  claim if succeeds {
+    has_module_for_each_line(result, text) and result.modules.size > 0
+  }
 
   // No mistake is passed over.
   claim if succeeds {
@@ -158,6 +160,10 @@ fn parse_text(text: Str) -> ModuleFile {
 }
 
 pub fn parse(contents: [u8]) -> ModuleFile {
+  claim if succeeds {
+    contents.utf8() is some(text) and has_module_for_each_line(result, text)
+  }
+
   if contents.utf8() is some(text) { return parse_text(text) }
 
   lines = contents.split('\n').list()
