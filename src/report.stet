@@ -33,7 +33,7 @@ fn module_table(file: ModuleFile, current: F64) -> Text {
     state = module.state_at(current) else panic("every module was solved at the answer's current")
     found_by = match state {
       :bypassed => "bypass diode"
-      :solved(bracket) => "bracket [{bracket.low + 0.0}, {bracket.high + 0.0}]"
+      :solved(bracket) => "bracket [{bracket.low}, {bracket.high}]"
     }
 
     rows.push(["{index + 1}", file.names[index], figure(module.voltage_in(state)), found_by])
