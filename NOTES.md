@@ -1,7 +1,10 @@
 # Notes
 
 ## Open questions
-None.
+1. Does a bracket have to hold the exact root? Today it holds the root of the equation as floats compute it, and is so narrow that rounding often leaves the exact root just outside. The first bracket in README.md's example misses it by 4e-17 V. The alternative is to widen each bracket by a bound on the rounding.
+2. Should refining look for a second peak between the same scanned points? Today it climbs just one. With `--steps 5`, the example's sunny module at light currents of 6.7, 4, 2.4 and 3.8 A gives 306.873 W, where about 349 W is within the refined stretch. The report's last line allows for that. The alternative is to keep subdividing until that bound is negligible.
+3. Should values near 1e308 be refused? Today a module with no shunt and no bypass diode, both written as 1e308, can overflow the power far from the answer, which leaves no answer. And if powers are near 1e308 W, the report's last line can say "inf W". The alternative is an upper limit on each column.
+4. May a name have a line break? Today it's refused, so that stray quotes can never hide a module. A spreadsheet with a two-line label has to be edited first.
 
 ## Rules that must always hold
 1. A module's voltage is a root of its single-diode equation, from inside a bracket that was shown to contain it, unless its bypass diode conducts. If no bracket is found, I'm told so, and get no answer.
