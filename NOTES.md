@@ -1,10 +1,7 @@
 # Notes
 
 ## Open questions
-1. Does a bracket have to hold the exact root? Today it holds the root of the equation as floats compute it, and is so narrow that rounding often leaves the exact root just outside. The first bracket in README.md's example misses it by 4e-17 V. The alternative is to widen each bracket by a bound on the rounding.
-2. Should refining look for a second peak between the same scanned points? Today it climbs just one. With `--steps 5`, the example's sunny module at light currents of 6.7, 4, 2.4 and 3.8 A gives 306.873 W, where about 349 W is within the refined stretch. The report's last line allows for that. The alternative is to keep subdividing until that bound is negligible.
-3. Should values near 1e308 be refused? Today a module with no shunt and no bypass diode, both written as 1e308, can overflow the power far from the answer, which leaves no answer. And if powers are near 1e308 W, the report's last line can say "inf W". The alternative is an upper limit on each column.
-4. May a name have a line break? Today it's refused, so that stray quotes can never hide a module. A spreadsheet with a two-line label has to be edited first.
+1. What if the voltage jumps over the whole window between one float of current and the next? An exact current would meet the limits, but there's no point that can be computed, so today it exits 4. It takes a window far narrower than an inverter's, or a module with almost no shunt and almost no saturation current. The alternative is to report the nearest point, which would break a limit.
 
 ## Rules that must always hold
 1. A module's voltage is a root of its single-diode equation, from inside a bracket that was shown to contain it, unless its bypass diode conducts. If no bracket is found, I'm told so, and get no answer.
@@ -13,14 +10,20 @@
 4. Every peak of the scan is refined and compared, so a lesser peak never wins.
 5. No scanned point beats the answer, and the report gives the resolution that was really scanned.
 6. A mistake in my file is refused, with its line. No module is skipped, and no value is guessed.
+7. The point within the limits is on my string's curve and, before rounding for display, breaks none of my limits.
+8. No scanned point or refined peak within the limits beats it, and nor does either end of the allowed currents.
+9. I'm only told that no point is within the limits when no current meets them.
 
 ## Other rules
-- Of peaks with exactly equal power, the one at the lowest current wins.
+- Of peaks with exactly equal power, the one at the lowest current wins. That also settles a tie between a peak of the whole scan and one of the scan within the limits.
 - Either end of the scan can be a peak, and a run of equal powers counts as one. Such a run is a peak if the scan starts with it or rises to it, even if the scan rises again after it.
 - A string with no light isn't an error. Its answer is 0 W at 0 A.
-- A missing bracket at any scanned or refined current stops the run, even far from the answer.
+- A missing bracket at any current that's tried stops the run, even far from the answer or outside the limits. That's exit 1, even if no point is within the limits.
 - Figures are rounded to six significant digits, after all comparing is done. Brackets are shown in full.
 - Column names ignore case. Blank lines, a byte-order mark and spaces around a cell are ignored. That includes no-break and other Unicode spaces, except outside a cell's quotes.
 - Each row is one line, which ends in LF or CR LF. A cell with a line break is refused, even in quotes, since it can't be told from stray quotes that have joined two rows.
 - The file has to be UTF-8.
 - A file with no modules is refused, and only a file's first mistake is reported.
+- Only the command line's first mistake is reported. A minimum voltage that isn't below the maximum names both options.
+- A point is held by a limit if only rounding noise separates it from that limit. It's held by the limit that ends the allowed currents even where the curve is so steep that no current gives exactly that voltage.
+- A dark string sits at 0 V, so `--min-voltage 0` holds it, and any higher minimum leaves no point.
