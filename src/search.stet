@@ -159,6 +159,32 @@ fn refine_peaks(modules: [Module], points: [Point]) -> List<Peak> {
   peaks
 }
 
+// Refines every peak that the points reveal, and picks the highest.
+pub fn compare_peaks(modules: [Module], take points: List<Point>) -> Solution {
+  proved require points.size > 0 and scan.is_in_order(points)
+  proved require every point in points { series.is_on_curve(modules, point) }
+  claim if succeeds {
+    identical(result.points, points)
+      and every peak in result.peaks { is_refinement(modules, result.points, peak) }
+  }
+
+  claim if fails failure {
+    series.is_real_failure(modules, failure)
+      and points[0].current <= failure.current()
+      and failure.current() <= points[points.size - 1].current
+  }
+
+  peaks = refine_peaks(modules, points)
+
+  highest_scanned = scan.find_highest(points)
+
+  // No scanned point can beat the answer, since the highest one is among the refined peaks.
+  prove any peak in peaks { peak.scan_index == highest_scanned }
+
+  winner = scan.find_highest(peaks.map(peak => peak.refined))
+  Solution { points, highest_scanned, peaks, winner }
+}
+
 pub fn solve(modules: [Module], steps: scan.Steps) -> Solution {
   claim if succeeds {
     scan.is_scan_of(modules, steps, result.points)
@@ -173,14 +199,5 @@ pub fn solve(modules: [Module], steps: scan.Steps) -> Solution {
   claim never panics
   claim terminates
 
-  points = scan.scan(modules, steps)
-  peaks = refine_peaks(modules, points)
-
-  highest_scanned = scan.find_highest(points)
-
-  // No scanned point can beat the answer, since the highest one is among the refined peaks.
-  prove any peak in peaks { peak.scan_index == highest_scanned }
-
-  winner = scan.find_highest(peaks.map(peak => peak.refined))
-  Solution { points, highest_scanned, peaks, winner }
+  compare_peaks(modules, scan.scan(modules, steps))
 }
