@@ -1,5 +1,7 @@
 // Modules that several files' tests use.
 import ./diode { Module }
+import ./inverter { Limits }
+import ./series
 
 // A 60-cell module, which gives about 250 W at a light current of 9 A.
 pub fn panel(light_current: diode.NonNegative) -> Module {
@@ -58,6 +60,20 @@ pub fn Sample.module(self) -> Module {
     shunt_resistance: 2.0 * 5.0.powi(@shunt),
     bypass_drop: 0.2 * F64(@drop),
   }
+}
+
+// Limits for generated tests, which are scaled to the string so that they usually cut its curve.
+pub data SampleLimits { min_voltage: Digit?, window: Digit?, max_current: Digit? }
+
+pub fn SampleLimits.limits(self, modules: [Module]) -> Limits {
+  volts = max(series.point_at(modules, 0.0).voltage, 0.01) / 8.5
+  amperes = max(series.largest_current(modules), 0.01) / 8.5
+  lowest = F64(@min_voltage else 0) * volts
+  var limits = Limits {}
+  if @min_voltage is not none { limits.min_voltage = lowest }
+  if @window is some(width) { limits.max_voltage = lowest + (F64(width) + 0.01) * volts }
+  if @max_current is some(size) { limits.max_current = F64(size + 1) * amperes }
+  limits
 }
 
 pub const header =
