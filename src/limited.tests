@@ -1,0 +1,81 @@
+import ./helpers { Sample, SampleLimits, linear, panel }
+import ./scan
+
+fn outcome_of(modules: [Module], steps: scan.Steps, limits: Limits) -> Outcome {
+  solve(modules, search.solve(modules, steps), limits) else panic("no current is allowed")
+}
+
+// V = 40 - 10 I, which peaks at 2 A.
+fn on_line(steps: scan.Steps, limits: Limits) -> Outcome {
+  outcome_of([linear(4.0, 10.0)], steps, limits)
+}
+
+test "a limit that shuts out the peak leaves the best point at its edge" {
+  steps = each(1, 3, 1000)
+  expect on_line(steps, Limits { min_voltage: 30.0 }).best.power.is_near(30.0, 1e-12)
+  expect on_line(steps, Limits { max_voltage: 5.0 }).best.power.is_near(17.5, 1e-12)
+  expect on_line(steps, Limits { max_current: 0.5 }).best.power.is_near(17.5, 1e-12)
+}
+
+test "the scan within the limits has both ends, and no scanned point twice" {
+  points = on_line(8, Limits { max_voltage: 28.0, max_current: 2.5 }).scanned.points
+  expect points[0].current.is_near(1.2, 1e-14)
+  expect points[1..].map(point => point.current) == [1.5, 2.0, 2.5]
+}
+
+// Below 1 A, V = 106 - 100 I, which peaks at 28.09 W. Above it, V = 7 - I, which peaks at 12.25 W.
+test "a peak in a stretch that's narrower than one step is refined" {
+  modules = [linear(1.0, 99.0), linear(7.0, 1.0)]
+  outcome = outcome_of(modules, 7, Limits { min_voltage: 40.0, max_voltage: 60.0 })
+  expect outcome.scanned.points.size == 2
+  expect outcome.best.power.is_near(28.09, 1e-9)
+}
+
+// Below 2 A, V = 12 - 4 I, which peaks at 9 W. Above it, V = 6 - I, which also peaks at 9 W.
+test "of points with exactly equal power, the one at the lowest current wins" {
+  modules = [linear(2.0, 3.0), linear(6.0, 1.0)]
+  outcome = outcome_of(modules, 12, Limits { max_current: each(3.0, 5.0) })
+  expect outcome.best == Point { current: 1.5, voltage: 6.0, power: 9.0 }
+}
+
+test "a dark string gives no power within its limits" {
+  outcome = outcome_of([panel(0.0)], 10, Limits { min_voltage: 0.0, max_current: 1.0 })
+  expect outcome.best == Point { current: 0.0, voltage: 0.0, power: 0.0 }
+}
+
+test "there's no outcome if no current is allowed" {
+  modules = [linear(4.0, 10.0)]
+  expect solve(modules, search.solve(modules, 10), Limits { min_voltage: 41.0 }) is none
+}
+
+// The first module would give 2.5e308 W at 5e9 A, a peak that the unlimited scan steps over.
+test "an overflow that's only met in refining within the limits leaves no outcome" {
+  modules = [Module { ..linear(1e10, 1e289), voltage_scale: 1e300 }, linear(1e11, 1.0)]
+  unlimited = search.solve(modules, 4)
+  limits = Limits { max_current: 1e10 }
+  expect inverter.allowed_stretch(modules, limits) is not none
+  expect solve(modules, unlimited, limits) fails series.SolveError.power_overflow(_)
+}
+
+test "no allowed point beats the best" (samples: [Sample; 3], sample: SampleLimits, count: u8) {
+  modules = samples.map(each_sample => each_sample.module())
+  limits = sample.limits(modules)
+  unlimited = search.solve(modules, Int(count) % 20 + 1)
+  finer = scan.scan(modules, 47).filter(point => limits.allow(point))
+  outcome = solve(modules, unlimited, limits) else {
+    expect finer.is_empty()
+    return
+  }
+
+  best = outcome.best
+  expect limits.allow(best) and best == series.point_at(modules, best.current)
+  expect best.power >= max(outcome.stretch.first.power, outcome.stretch.last.power)
+  if limits.allow(unlimited.answer()) { expect best.power >= unlimited.answer().power }
+  expect finer.all(point => point.power <= scan.power_ceiling(outcome.scanned.points))
+
+  // It's a summit of the allowed part of the curve.
+  for factor in [1.0 - 1e-5, 1.0 + 1e-5] {
+    nearby = series.point_at(modules, best.current * factor)
+    if limits.allow(nearby) { expect nearby.power <= best.power }
+  }
+}
