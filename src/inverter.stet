@@ -8,6 +8,13 @@ pub data Limits {
   max_current: Positive? = none,
 }
 
+// If a point sits on several limits, the report names the first of these.
+pub table Limit | label: Str {
+  min_voltage   | "minimum voltage"
+  max_voltage   | "maximum voltage"
+  max_current   | "maximum current"
+}
+
 // A point exactly on a limit is within it.
 pub fn Limits.allow(self, point: Point) -> Bool {
   not (@min_voltage is some(lowest) and point.voltage < lowest)
@@ -52,4 +59,42 @@ pub fn allowed_stretch(modules: [Module], limits: Limits) -> Stretch? {
 
   if not limits.allow(first) { return none }
   Stretch { first, last: furthest_allowed(modules, limits, first, top) }
+}
+
+// The largest relative difference in a voltage or a power that's put down to rounding. Each
+// module's voltage is rounded in a few places, and so is each step of their sum.
+fn rounding_noise(modules: [Module]) -> F64 { 2.0 * F64.epsilon() * (F64(modules.size) + 8.0) }
+
+fn is_within(number: F64, target: F64, fraction: F64) -> Bool {
+  number.is_near(target, target.abs() * fraction)
+}
+
+// Refining follows noise in the power. At a flat summit, that can move the current by about the
+// noise's square root. A distant peak with equal power isn't the same point.
+fn is_same_but_for_noise(point: Point, other: Point, noise: F64) -> Bool {
+  is_within(point.power, other.power, noise)
+    and is_within(point.current, other.current, 2.0 * noise.sqrt())
+}
+
+// An end that a voltage limit cut short sits on that limit, even where the curve is so steep that
+// its voltage is well inside.
+fn Limits.sits_on(self, limit: Limit, point: Point, modules: [Module], stretch: Stretch) -> Bool {
+  noise = rounding_noise(modules)
+  match limit {
+    :min_voltage => @min_voltage is some(lowest)
+      and (is_within(point.voltage, lowest, noise)
+        or (point == stretch.last and point.current < @top_current(modules)))
+    :max_voltage => @max_voltage is some(highest)
+      and (is_within(point.voltage, highest, noise)
+        or (point == stretch.first and point.current > 0.0))
+    :max_current => @max_current == point.current
+  }
+}
+
+// Returns the first limit that the point sits on, or that only rounding noise has moved it off.
+pub fn Limits.holder_of(self, point: Point, modules: [Module], stretch: Stretch) -> Limit? {
+  places = [point, stretch.first, stretch.last].filter(
+    place => is_same_but_for_noise(point, place, rounding_noise(modules))
+  )
+  Limit.all.first_where(limit => places.any(place => @sits_on(limit, place, modules, stretch)))
 }

@@ -1,6 +1,6 @@
 // Finds the highest power point within an inverter's limits.
 import ./diode { Module }
-import ./inverter { Limits, Stretch }
+import ./inverter { Limit, Limits, Stretch }
 import ./search { Solution }
 import ./series { Point }
 
@@ -8,6 +8,7 @@ pub data Outcome {
   stretch: Stretch,
   scanned: Solution,  // the scan within the limits, and its refined peaks
   best: Point,
+  held_by: Limit?,
 }
 
 // The stretch's two ends, and the points of the whole scan that are between them.
@@ -48,5 +49,5 @@ pub fn solve(modules: [Module], unlimited: Solution, limits: Limits) -> Outcome?
 
   // The unlimited peaks compete too, so limits that the unlimited answer meets cost nothing.
   best = best_allowed(limits, best_allowed(limits, stretch.first, scanned), unlimited)
-  Outcome { stretch, scanned, best }
+  Outcome { stretch, scanned, best, held_by: limits.holder_of(best, modules, stretch) }
 }
