@@ -61,40 +61,50 @@ pub fn allowed_stretch(modules: [Module], limits: Limits) -> Stretch? {
   Stretch { first, last: furthest_allowed(modules, limits, first, top) }
 }
 
-// The largest relative difference in a voltage or a power that's put down to rounding. Each
-// module's voltage is rounded in a few places, and so is each step of their sum.
-fn rounding_noise(modules: [Module]) -> F64 { 2.0 * F64.epsilon() * (F64(modules.size) + 8.0) }
+// How far rounding alone can take a point from where it belongs.
+data Noise { volts: F64, amperes: F64 }
 
-fn is_within(number: F64, target: F64, fraction: F64) -> Bool {
-  number.is_near(target, target.abs() * fraction)
-}
-
-// Refining follows noise in the power. At a flat summit, that can move the current by about the
-// noise's square root. A distant peak with equal power isn't the same point.
-fn is_same_but_for_noise(point: Point, other: Point, noise: F64) -> Bool {
-  is_within(point.power, other.power, noise)
-    and is_within(point.current, other.current, 2.0 * noise.sqrt())
-}
-
-// An end that a voltage limit cut short sits on that limit, even where the curve is so steep that
-// its voltage is well inside.
-fn Limits.sits_on(self, limit: Limit, point: Point, modules: [Module], stretch: Stretch) -> Bool {
-  noise = rounding_noise(modules)
-  match limit {
-    :min_voltage => @min_voltage is some(lowest)
-      and (is_within(point.voltage, lowest, noise)
-        or (point == stretch.last and point.current < @top_current(modules)))
-    :max_voltage => @max_voltage is some(highest)
-      and (is_within(point.voltage, highest, noise)
-        or (point == stretch.first and point.current > 0.0))
-    :max_current => @max_current == point.current
+// Each module's voltage is rounded in a few places, and so is each step of their sum. That goes by
+// the size of the terms, which is far above the string's voltage if they nearly cancel. Refining
+// then follows the noise, which at a flat summit moves the current by about its square root.
+fn noise_at(modules: [Module], current: F64) -> Noise {
+  fraction = 2.0 * F64.epsilon() * (F64(modules.size) + 8.0)
+  var volts = 0.0
+  for index, module in modules {
+    state = series.state_of(modules, index, current)
+    volts += fraction * module.voltage_in(state).abs()
+    if state is :solved(_) { volts += fraction * current * module.series_resistance }
   }
+
+  Noise { volts, amperes: 2.0 * fraction.sqrt() * current }
+}
+
+// The currents are compared too, since a distant peak can have the same power.
+fn Noise.covers(self, point: Point, other: Point) -> Bool {
+  point.power.is_near(other.power, point.current * @volts)
+    and point.current.is_near(other.current, @amperes)
 }
 
 // Returns the first limit that the point sits on, or that only rounding noise has moved it off.
 pub fn Limits.holder_of(self, point: Point, modules: [Module], stretch: Stretch) -> Limit? {
-  places = [point, stretch.first, stretch.last].filter(
-    place => is_same_but_for_noise(point, place, rounding_noise(modules))
-  )
-  Limit.all.first_where(limit => places.any(place => @sits_on(limit, place, modules, stretch)))
+  noise = noise_at(modules, point.current)
+  places = [point, stretch.first, stretch.last].filter(place => noise.covers(point, place))
+
+  // An end that a voltage limit cut short sits on that limit, even where the curve is so steep that
+  // its voltage is well inside.
+  if @min_voltage is some(lowest) {
+    if places.has(stretch.last) and stretch.last.current < @top_current(modules) {
+      return :min_voltage
+    }
+
+    if places.any(place => place.voltage.is_near(lowest, noise.volts)) { return :min_voltage }
+  }
+
+  if @max_voltage is some(highest) {
+    if places.has(stretch.first) and stretch.first.current > 0.0 { return :max_voltage }
+    if places.any(place => place.voltage.is_near(highest, noise.volts)) { return :max_voltage }
+  }
+
+  if places.any(place => @max_current == place.current) { return :max_current }
+  none
 }

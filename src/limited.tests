@@ -146,6 +146,16 @@ test "rounding noise doesn't move a point off its limit" {
   expect moved > 0
 }
 
+// The dark modules take away all but 0.7 mV of the first one's 0.6 V.
+test "nor does the larger noise of voltages that nearly cancel" {
+  dark = Sample { light: 0, saturation: 0, scale: 0, series: 0, shunt: 1, drop: 1 }
+  lit = Sample { light: 4, saturation: 2, scale: 0, series: 0, shunt: 2, drop: 0 }
+  modules = [lit, Sample { ..dark, drop: 2 }, dark].map(sample => sample.module())
+  limits = SampleLimits { min_voltage: none, window: 0, max_current: none }.limits(modules)
+  outcome = outcome_of(modules, 7, limits)
+  expect outcome.best != outcome.stretch.first and outcome.held_by == :max_voltage
+}
+
 test "a point is held just if it's at an end" (samples: [Sample; 3], sample: SampleLimits) {
   modules = samples.map(each_sample => each_sample.module())
   outcome = solve(modules, search.solve(modules, 7), sample.limits(modules)) else return
