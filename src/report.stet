@@ -1,14 +1,24 @@
 // The text that the designer reads: the answer, the peaks, the modules and the certificate.
 import printf
 import unicode
+import ./limited { Outcome }
 import ./module_file { ModuleFile }
 import ./scan
 import ./search { Solution }
-import ./series { SolveError }
+import ./series { Point, SolveError }
 
 // Shows six significant digits, to suit a single cell as well as a long string. Adding 0 turns -0
 // into 0.
 fn figure(number: F64) -> Text { printf.format_double(number + 0.0, 'g', 6) }
+
+fn describe_point(point: Point) -> Text {
+  "{figure(point.power)} W at {figure(point.current)} A and {figure(point.voltage)} V"
+}
+
+// The most that a peak between the scanned points could add to the answer.
+fn margin(points: [Point], answer: Point) -> Text {
+  figure(max(scan.power_ceiling(points) - answer.power, 0.0))
+}
 
 fn peak_table(solution: Solution) -> Text {
   var rows: List<List<Text>> = [["peak", "scanned W", "refined W", "current A", "voltage V"]]
@@ -47,21 +57,19 @@ fn certificate(solution: Solution) -> Text {
   highest = points[solution.highest_scanned]
   largest_current = points[points.size - 1].current
   spacing = scan.widest_step(points)
-  margin = max(scan.power_ceiling(points) - solution.answer().power, 0.0)
   """
     Certified: none of the {points.size.with_commas()} scanned points beats the answer.
     The highest of them has {figure(highest.power)} W at {figure(highest.current)} A.
     Resolution: steps of {figure(spacing)} A, from 0 to {figure(largest_current)} A.
     That is the limit of this claim: a peak between scanned points can be missed.
-    Such a peak could beat the answer by at most about {figure(margin)} W.
+    Such a peak could beat the answer by at most about {margin(points, solution.answer())} W.
     """
 }
 
 pub fn describe(file: ModuleFile, solution: Solution) -> Text {
   answer = solution.answer()
-  place = "{figure(answer.current)} A and {figure(answer.voltage)} V"
   """
-    Highest power point: {figure(answer.power)} W at {place}
+    Highest power point: {describe_point(answer)}
 
     Every peak in the scan:
     {peak_table(solution)}
@@ -70,6 +78,49 @@ pub fn describe(file: ModuleFile, solution: Solution) -> Text {
     {certificate(solution)}
 
     """
+}
+
+fn open_circuit_voltage(solution: Solution) -> Text { figure(solution.points[0].voltage) }
+
+// A coarse scan can miss a peak that the search within the limits finds, which is no cost.
+fn cost(unlimited: Point, best: Point) -> Text {
+  lost = unlimited.power - best.power
+  if lost > 0.0 {
+    "{figure(lost)} W ({figure(lost / unlimited.power * 100.0)}%)"
+  } else {
+    "0 W (0%)"
+  }
+}
+
+fn bypassed_modules(file: ModuleFile, current: F64) -> Text {
+  var numbers = List<Text>()
+  for index, module in file.modules {
+    if module.state_at(current) is some(:bypassed) { numbers.push("{index + 1}") }
+  }
+
+  if numbers.is_empty() { "none" } else { numbers.join(", ") }
+}
+
+// The block about the limits, and then the whole of the unlimited report.
+pub fn describe_limited(file: ModuleFile, solution: Solution, outcome: Outcome) -> Text {
+  best = outcome.best
+  stretch = outcome.stretch
+  """
+    Within the limits: {describe_point(best)}
+    Held by: {outcome.held_by?.label else "none"}
+    Cost of the limits: {cost(solution.answer(), best)}
+    Bypassed modules: {bypassed_modules(file, best.current)}
+    Open-circuit voltage: {open_circuit_voltage(solution)} V
+    Allowed currents: {figure(stretch.first.current)} to {figure(stretch.last.current)} A
+    Certified: no scanned point within the limits beats this one.
+    A missed peak within them could beat it by at most about {margin(outcome.scanned.points, best)} W.
+
+    {describe(file, solution)}
+    """
+}
+
+pub fn describe_no_point(solution: Solution) -> Text {
+  "no point is within the limits; the open-circuit voltage is {open_circuit_voltage(solution)} V"
 }
 
 pub fn describe_failure(file: ModuleFile, failure: SolveError) -> Text {

@@ -1,5 +1,6 @@
 import ./helpers { Sample, linear, panel }
 import ./diode
+import ./inverter { Limits }
 
 fn report_of(take file: ModuleFile, steps: scan.Steps) -> Text {
   describe(file, search.solve(file.modules, steps))
@@ -135,4 +136,54 @@ test "peaks that look equal in the report were compared before rounding" {
   expect lines[0] == "Highest power point: 9 W at 3 A and 3 V"
   expect lines[4] == "   1          9          9        1.5          6"
   expect lines[5] == "   2          9          9          3          3  highest"
+}
+
+// Returns the lines about the limits, which have to be followed by the unlimited report.
+fn block_of(modules: [diode.Module], steps: scan.Steps, limits: Limits) -> List<Text> {
+  file = ModuleFile { names: modules.map(_ => ""), modules: modules.list() }
+  solution = search.solve(modules, steps)
+  outcome = limited.solve(modules, solution, limits) else panic("no current is allowed")
+  text = describe_limited(file, solution, outcome)
+  block = text.strip_suffix("\n\n{describe(file, solution)}") else panic("{text}")
+  block.lines().map(line => "{line}")
+}
+
+// The curve of the first test. From 2.5 A, the scan's ceiling is 4 A x 7 V, in the second step.
+test "a block about the limits that was worked out by hand" {
+  modules = [linear(2.4, 10.0), linear(10.0, 1.0)]
+  expect block_of(modules, 10, Limits { max_voltage: 7.5, max_current: 4.0 }).join("\n") == """
+    Within the limits: 24 W at 4 A and 6 V
+    Held by: maximum current
+    Cost of the limits: 2.27273 W (8.65052%)
+    Bypassed modules: 1
+    Open-circuit voltage: 34 V
+    Allowed currents: 2.5 to 4 A
+    Certified: no scanned point within the limits beats this one.
+    A missed peak within them could beat it by at most about 4 W.
+    """
+}
+
+test "the bypassed modules are those at the point within the limits" {
+  modules = [panel(9.0), panel(9.0), panel(9.0), panel(1.0), panel(2.0)]
+  expect block_of(modules, 100, Limits { max_current: 9.0 })[3] == "Bypassed modules: 4, 5"
+  expect block_of(modules, 100, Limits { max_current: 1.9 })[3] == "Bypassed modules: 4"
+  expect block_of(modules, 100, Limits { max_current: 0.9 })[3] == "Bypassed modules: none"
+}
+
+test "limits cost a dark string nothing" {
+  block = block_of([panel(0.0)], 10, Limits { max_current: 1.0 })
+  expect block[0] == "Within the limits: 0 W at 0 A and 0 V" and block[1] == "Held by: none"
+  expect block[2] == "Cost of the limits: 0 W (0%)" and block[5] == "Allowed currents: 0 to 0 A"
+}
+
+// The unlimited scan steps over the peak of 28.09 W, and answers with one of 12.25 W.
+test "a point that beats a coarse scan's answer costs nothing" {
+  block = block_of([linear(1.0, 99.0), linear(7.0, 1.0)], 7, Limits { min_voltage: 40.0 })
+  expect block[0] == "Within the limits: 28.09 W at 0.53 A and 53 V"
+  expect block[2] == "Cost of the limits: 0 W (0%)"
+}
+
+test "the message that no point is within the limits gives the open-circuit voltage" {
+  expect describe_no_point(search.solve([linear(4.0, 10.0)], 10))
+    == "no point is within the limits; the open-circuit voltage is 40 V"
 }
