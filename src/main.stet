@@ -1,7 +1,10 @@
-// shaded-string [--steps N] FILE
+// shaded-string [--steps N] [--min-voltage V] [--max-voltage V] [--max-current A] FILE
 import cli
 import io
 import system
+import ./diode
+import ./inverter { Limits }
+import ./limited
 import ./module_file
 import ./report
 import ./scan
@@ -12,16 +15,34 @@ import ./search
 // FILE is CSV, with a row for each module and these columns: light_current (A),
 // saturation_current (A), voltage_scale (V), series_resistance (ohms), shunt_resistance (ohms),
 // bypass_drop (V) and, if you like, name.
+//
+// With any of an inverter's limits, the report starts with the best point within them.
 data Options {
   file: cli.File,
-  steps: scan.Steps = 10_000,  // scan the current in N equal steps
+  steps: scan.Steps = 10_000,       // scan the current in N equal steps
+  min_voltage: diode.NonNegative?,  // the inverter's lowest voltage (0 or more)
+  max_voltage: diode.Positive?,     // the inverter's highest voltage (above 0 and --min-voltage)
+  max_current: diode.Positive?,     // the inverter's largest current (above 0)
+}
+  where not (min_voltage is some(lowest) and max_voltage is some(highest) and lowest >= highest),
+    "--min-voltage must be below --max-voltage"
+
+Options is cli.Cli {
+  file as "FILE",
+  steps as "--steps N",
+  min_voltage as "--min-voltage V",
+  max_voltage as "--max-voltage V",
+  max_current as "--max-current A"
 }
 
-Options is cli.Cli { file as "FILE", steps as "--steps N" }
+fn Options.limits(self) -> Limits {
+  Limits { min_voltage: @min_voltage, max_voltage: @max_voltage, max_current: @max_current }
+}
 
 const unsolved: u8 = 1
 const bad_input: u8 = 2
 const output_lost: u8 = 3
+const outside_limits: u8 = 4
 
 fn stop(exit_code: u8, message: Str) -> u8 {
   io.report(exit_code, "shaded-string: {system.unquoted_line(message)}")
@@ -51,7 +72,19 @@ fn main() -> u8 {
     return stop(unsolved, report.describe_failure(file, e))
   }
 
-  io.with_stdout(print => print(report.describe(file, solution))) catch e {
+  limits = options.limits()
+  text = if limits == Limits {} {
+    report.describe(file, solution)
+  } else {
+    found = limited.solve(file.modules, solution, limits) catch e {
+      return stop(unsolved, report.describe_failure(file, e))
+    }
+
+    outcome = found else return stop(outside_limits, report.describe_no_point(solution))
+    report.describe_limited(file, solution, outcome)
+  }
+
+  io.with_stdout(print => print(text)) catch e {
     return stop(output_lost, "the report is incomplete: {e}")
   }
 

@@ -1,7 +1,8 @@
 // These tests run the real main on a simulated machine.
+import arrays
 import tasks
 import server/scenarios { CommandResult, run_command }
-import ./helpers { file_of, header, panel, unsolvable, unsolvable_when_refined }
+import ./helpers { file_of, header, linear, panel, unsolvable, unsolvable_when_refined }
 
 const roof: [u8] = embed "../examples/roof.csv"
 
@@ -60,12 +61,137 @@ test "a missing file is reported" with scenarios {
   expect run_on(roof, "other.csv") == refusal(2, "\"other.csv\": no such file or folder")
 }
 
+// Returns the block about the limits, which has to be followed by the report without them.
+fn block_for_roof(limits: Str, steps: Int = 10_000) -> Text {
+  unlimited = run_on(roof, "--steps {steps} in.csv").stdout
+  outcome = run_on(roof, "--steps {steps} {limits} in.csv")
+  expect outcome.exit_code == 0 and outcome.stderr == ""
+  block = outcome.stdout.strip_suffix("\n\n{unlimited}") else panic("{outcome.stdout}")
+  "{block}"
+}
+
+test "a minimum voltage holds the example at the window's edge" with scenarios {
+  expect block_for_roof("--min-voltage 130") == """
+    Within the limits: 925.387 W at 7.11836 A and 130 V
+    Held by: minimum voltage
+    Cost of the limits: 9.51447 W (1.0177%)
+    Bypassed modules: 5
+    Open-circuit voltage: 186.9 V
+    Allowed currents: 0 to 7.11836 A
+    Certified: no scanned point within the limits beats this one.
+    A missed peak within them could beat it by at most about 0.0358505 W.
+    """
+}
+
+test "a window can leave a lesser peak as the best point" with scenarios {
+  expect block_for_roof("--min-voltage 150 --max-voltage 200") == """
+    Within the limits: 427.874 W at 2.45911 A and 173.996 V
+    Held by: none
+    Cost of the limits: 507.027 W (54.2332%)
+    Bypassed modules: none
+    Open-circuit voltage: 186.9 V
+    Allowed currents: 0 to 2.49664 A
+    Certified: no scanned point within the limits beats this one.
+    A missed peak within them could beat it by at most about 0.156267 W.
+    """
+}
+
+test "a maximum voltage holds the example between two peaks" with scenarios {
+  expect block_for_roof("--max-voltage 110") == """
+    Within the limits: 821.745 W at 7.47041 A and 110 V
+    Held by: maximum voltage
+    Cost of the limits: 113.156 W (12.1035%)
+    Bypassed modules: 5
+    Open-circuit voltage: 186.9 V
+    Allowed currents: 7.47041 to 9 A
+    Certified: no scanned point within the limits beats this one.
+    A missed peak within them could beat it by at most about 0.0536382 W.
+    """
+}
+
+test "a maximum current holds the example below its peak" with scenarios {
+  expect block_for_roof("--min-voltage 100 --max-current 6") == """
+    Within the limits: 814.767 W at 6 A and 135.795 V
+    Held by: maximum current
+    Cost of the limits: 120.134 W (12.8499%)
+    Bypassed modules: 5
+    Open-circuit voltage: 186.9 V
+    Allowed currents: 0 to 6 A
+    Certified: no scanned point within the limits beats this one.
+    A missed peak within them could beat it by at most about 0.0136552 W.
+    """
+}
+
+test "limits that the answer meets cost nothing" with scenarios {
+  expect block_for_roof("--min-voltage 80 --max-voltage 180 --max-current 12") == """
+    Within the limits: 934.901 W at 7.32606 A and 127.613 V
+    Held by: none
+    Cost of the limits: 0 W (0%)
+    Bypassed modules: 5
+    Open-circuit voltage: 186.9 V
+    Allowed currents: 1.96607 to 8.887 A
+    Certified: no scanned point within the limits beats this one.
+    A missed peak within them could beat it by at most about 0.114851 W.
+    """
+}
+
+test "a window that's narrower than one step is found" with scenarios {
+  expect block_for_roof("--min-voltage 140 --max-voltage 140.5", steps: 10) == """
+    Within the limits: 657.279 W at 4.69485 A and 140 V
+    Held by: minimum voltage
+    Cost of the limits: 277.623 W (29.6954%)
+    Bypassed modules: 5
+    Open-circuit voltage: 186.9 V
+    Allowed currents: 4.51476 to 4.69485 A
+    Certified: no scanned point within the limits beats this one.
+    A missed peak within them could beat it by at most about 2.34742 W.
+    """
+}
+
+test "a minimum voltage of 0 is a limit too" with scenarios {
+  expect block_for_roof("--min-voltage 0", steps: 10).contains("Cost of the limits: 0 W (0%)")
+}
+
+test "limits that allow no current are reported, with no answer" with scenarios {
+  expect run_on(roof, "{each("--max-voltage 110 --max-current 6", "--min-voltage 187")} in.csv")
+    == refusal(4, "no point is within the limits; the open-circuit voltage is 186.9 V")
+}
+
+test "a minimum voltage that isn't below the maximum is refused" with scenarios {
+  expect run_on(roof, "--min-voltage {each("150", "151")} --max-voltage 150 in.csv")
+    == refusal(2, "--min-voltage must be below --max-voltage (see --help)")
+}
+
+test "a limit that's out of range is refused" with scenarios {
+  option = each("--min-voltage", "--max-voltage", "--max-current")
+  value = each("-1", "nan", "inf", "1e999", "high", "0")
+  if option == "--min-voltage" and value == "0" { return }
+
+  outcome = run_on(roof, "{option} {value} in.csv")
+  expect outcome.exit_code == 2 and outcome.stdout == "" and outcome.stderr.contains(option)
+}
+
+// The first module's peak is too large for a float, and the unlimited scan steps over it.
+test "an overflow that's only met within the limits is reported" with scenarios {
+  file = file_of([diode.Module { ..linear(1e10, 1e289), voltage_scale: 1e300 }, linear(1e11, 1.0)])
+  expect run_on(file, "--steps 4 in.csv").exit_code == 0
+
+  outcome = run_on(file, "--steps 4 --max-current 1e10 in.csv")
+  expect outcome.exit_code == 1 and outcome.stdout == ""
+  expect outcome.stderr.ends_with("A is too large to compute\n")
+}
+
 // Returns the report or the message. Whatever the file, it has to do that without a panic or a
 // hang.
-fn respond_to(contents: [u8]) -> Text {
+fn respond_to(contents: [u8], limits: Limits? = none) -> Text {
   file = module_file.parse(contents) catch e { return e.message() }
   solution = search.solve(file.modules, 5) catch e { return report.describe_failure(file, e) }
-  report.describe(file, solution)
+  given = limits else return report.describe(file, solution)
+  found = limited.solve(file.modules, solution, given) catch e {
+    return report.describe_failure(file, e)
+  }
+
+  report.describe_limited(file, solution, found else return report.describe_no_point(solution))
 }
 
 test "a damaged file gets a report or a message" (position: u16, new_byte: u8?) {
@@ -84,7 +210,19 @@ table Extreme | text: Str {
   largest     | "1.7e308"
 }
 
-test "extreme values get a report or a message" (first: [Extreme; 6], second: [Extreme; 6]) {
+fn extreme_file(first: [Extreme], second: [Extreme]) -> Text {
   rows = [first, second].map(row => row.map(value => value.text).join(","))
-  expect not respond_to("{header}\n{rows.join("\n")}").lower_ascii().contains("nan")
+  "{header}\n{rows.join("\n")}"
+}
+
+test "extreme values get a report or a message" (first: [Extreme; 6], second: [Extreme; 6]) {
+  expect not respond_to(extreme_file(first, second)).lower_ascii().contains("nan")
+}
+
+test "so do extreme limits" (first: [Extreme; 6], second: [Extreme; 6], sizes: [Extreme?; 3]) {
+  [lowest, highest, largest] = arrays.map(sizes, size => size?.text.to_float())
+  if highest == 0.0 or largest == 0.0 { return }
+
+  limits = Limits { min_voltage: lowest, max_voltage: highest, max_current: largest }
+  expect not respond_to(extreme_file(first, second), limits).lower_ascii().contains("nan")
 }

@@ -30,6 +30,14 @@ expect_exit 0 "$PROGRAM" --steps 1000000 line.csv
 expect_text out 'Highest power point: 40 W at 2 A and 20 V'
 expect_text out 'steps of 4e-06 A'
 
+expect_exit 0 "$PROGRAM" --steps 1000000 --min-voltage 25 --max-current 3 line.csv
+expect_text out 'Within the limits: 37.5 W at 1.5 A and 25 V'
+expect_text out 'Held by: minimum voltage'
+expect_text out 'Highest power point: 40 W at 2 A and 20 V'
+
+expect_exit 4 "$PROGRAM" --min-voltage 41 line.csv
+expect_text err 'no point is within the limits; the open-circuit voltage is 40 V'
+
 printf '%s\n' $header 9,1e-10,1e308,0.3,1e308,0.5 > unsolvable.csv
 expect_exit 1 "$PROGRAM" unsolvable.csv
 expect_text err 'module 1: no bracket was found'
@@ -42,3 +50,6 @@ expect_text err 'the report is incomplete'
 
 expect_exit 0 "$PROGRAM" --help
 expect_text out light_current
+expect_text out '--min-voltage V'
+expect_text out '--max-voltage V'
+expect_text out '--max-current A'
