@@ -1,5 +1,6 @@
 // An inverter's limits, and the stretch of the string's curve that they allow.
 import ./diode { Module, NonNegative, Positive }
+import ./scan
 import ./series { Point }
 
 pub data Limits {
@@ -15,8 +16,28 @@ pub table Limit | label: Str {
   max_current   | "maximum current"
 }
 
+pub spec fn Limits.are_met(self, current: F64, voltage: F64) -> Bool {
+  (if @min_voltage is some(lowest) { voltage >= lowest })
+    and (if @max_voltage is some(highest) { voltage <= highest })
+    and (if @max_current is some(largest) { current <= largest })
+}
+
+// The scan covers this current, and the string meets every limit there.
+pub spec fn is_allowed(modules: [Module], limits: Limits, current: F64) -> Bool {
+  0.0 <= current <= series.largest_current(modules)
+    and limits.are_met(current, series.total_voltage(modules, current))
+}
+
+pub spec fn is_allowed_point(modules: [Module], limits: Limits, point: Point) -> Bool {
+  series.is_on_curve(modules, point) and is_allowed(modules, limits, point.current)
+}
+
 // A point exactly on a limit is within it.
 pub fn Limits.allow(self, point: Point) -> Bool {
+  claim if not point.current.is_nan() and not point.voltage.is_nan() {
+    result == @are_met(point.current, point.voltage)
+  }
+
   not (@min_voltage is some(lowest) and point.voltage < lowest)
     and not (@max_voltage is some(highest) and point.voltage > highest)
     and not (@max_current is some(largest) and point.current > largest)
@@ -31,25 +52,101 @@ pub fn Limits.top_current(self, modules: [Module]) -> NonNegative {
 // The points at the lowest and the highest allowed current.
 pub data Stretch { first: Point, last: Point }
 
+spec fn is_between(one: Point, other: Point, current: F64) -> Bool {
+  one.current <= current <= other.current or other.current <= current <= one.current
+}
+
+// Beyond a point that breaks a limit, the curve never comes back within the limits.
+proof fn no_gaps(modules: [Module], limits: Limits, inside: Point, outside: Point, current: F64) {
+  require is_allowed_point(modules, limits, inside)
+  require series.is_on_curve(modules, outside) and not limits.allow(outside)
+
+  claim if series.voltage_never_rises(modules) and is_allowed(modules, limits, current) {
+    not (inside.current <= outside.current <= current
+      or current <= outside.current <= inside.current)
+  }
+}
+
+proof fn nothing_between(one: F64, other: F64, number: F64) {
+  require (Int(one.ordered_bits()) - Int(other.ordered_bits())).abs() <= 1
+
+  claim not (one < number < other or other < number < one)
+}
+
 // Returns the last allowed point on the way from `start` to `goal`, in either direction. Like a
 // module's bisection, it halves the count of floats, so there's no tolerance to choose.
 fn furthest_allowed(modules: [Module], limits: Limits, start: Point, goal: Point) -> Point {
+  proved require is_allowed_point(modules, limits, start) and series.is_on_curve(modules, goal)
+  proved require 0.0 <= goal.current <= series.largest_current(modules)
+  claim if succeeds {
+    is_allowed_point(modules, limits, result) and is_between(start, goal, result.current)
+  }
+
+  claim if succeeds and series.voltage_never_rises(modules) {
+    every current: F64 {
+      if is_between(start, goal, current) and is_allowed(modules, limits, current) {
+        is_between(start, result, current)
+      }
+    }
+  }
+
+  claim if fails failure { scan.is_failure_in_range(modules, failure) }
+  claim terminates
+
   if limits.allow(goal) { return goal }
 
   var inside = start, outside = goal
   loop {
+    invariant is_allowed_point(modules, limits, inside)
+    invariant series.is_on_curve(modules, outside) and not limits.allow(outside)
+    invariant is_between(start, goal, outside.current)
+      and is_between(start, outside, inside.current)
+    decreases (Int(inside.current.ordered_bits()) - Int(outside.current.ordered_bits())).abs()
+
     low = min(inside.current.ordered_bits(), outside.current.ordered_bits())
     high = max(inside.current.ordered_bits(), outside.current.ordered_bits())
-    if high - low <= 1 { return inside }
+    if high - low <= 1 {
+      prove every current: F64 {
+        if series.voltage_never_rises(modules)
+            and is_between(start, goal, current)
+            and is_allowed(modules, limits, current) {
+          is_between(start, inside, current)
+        }
+      } by {
+        no_gaps(modules, limits, inside, outside, current)
+        nothing_between(inside.current, outside.current, current)
+      }
+
+      return inside
+    }
 
     probe = series.point_at(modules, F64.from_ordered_bits(low + (high - low) / 2))
     if limits.allow(probe) { inside = probe } else { outside = probe }
   }
 }
 
+pub spec fn Stretch.has_allowed_ends(self, modules: [Module], limits: Limits) -> Bool {
+  is_allowed_point(modules, limits, @first)
+    and is_allowed_point(modules, limits, @last)
+    and @first.current <= @last.current
+}
+
 // Returns none if no current is allowed. Voltage never rises with current, so the maximum voltage
 // sets the first end, and the other two limits set the last.
 pub fn allowed_stretch(modules: [Module], limits: Limits) -> Stretch? {
+  claim if succeeds and result is some(stretch) { stretch.has_allowed_ends(modules, limits) }
+
+  // No allowed current is left out, even by one float.
+  claim if succeeds and series.voltage_never_rises(modules) {
+    every current: F64 {
+      if is_allowed(modules, limits, current) {
+        result is some(stretch) and stretch.first.current <= current <= stretch.last.current
+      }
+    }
+  }
+
+  claim if fails failure { scan.is_failure_in_range(modules, failure) }
+
   open_circuit = series.point_at(modules, 0.0)
   top = series.point_at(modules, limits.top_current(modules))
 

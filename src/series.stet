@@ -17,6 +17,17 @@ pub spec fn is_on_curve(modules: [Module], point: Point) -> Bool {
     and point.power == point.current * point.voltage
 }
 
+// The equation ensures this, but the prover can't follow `exp`, so claims have to suppose it.
+pub spec fn voltage_never_rises(modules: [Module]) -> Bool {
+  every low: F64 {
+    every high: F64 {
+      if 0.0 <= low <= high <= largest_current(modules) {
+        not (total_voltage(modules, high) > total_voltage(modules, low))
+      }
+    }
+  }
+}
+
 pub spec fn has_every_voltage(modules: [Module], current: F64) -> Bool {
   every module in modules { module.state_at(current) is not none }
 }
@@ -44,7 +55,10 @@ pub fn state_of(modules: [Module], module_index: Size, current: F64) -> diode.St
 }
 
 pub fn point_at(modules: [Module], current: F64) -> Point {
-  claim if succeeds { result.current == current and is_on_curve(modules, result) }
+  claim if succeeds {
+    identical(result.current, current) and is_on_curve(modules, result)
+  }
+
   claim if succeeds { has_every_voltage(modules, current) }
   claim if fails failure {
     identical(failure.current(), current) and is_real_failure(modules, failure)
