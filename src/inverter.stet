@@ -165,9 +165,15 @@ data Noise { volts: F64, amperes: F64 }
 // the size of the terms, which is far above the string's voltage if they nearly cancel. Refining
 // then follows the noise, which at a flat summit moves the current by about its square root.
 fn noise_at(modules: [Module], current: F64) -> Noise {
+  claim if fails failure {
+    identical(failure.current(), current) and series.is_real_failure(modules, failure)
+  }
+
   fraction = 2.0 * F64.epsilon() * (F64(modules.size) + 8.0)
   var volts = 0.0
   for index, module in modules {
+    invariant series.has_every_voltage(modules[..index], current)
+
     state = series.state_of(modules, index, current)
     volts += fraction * module.voltage_in(state).abs()
     if state is :solved(_) { volts += fraction * current * module.series_resistance }

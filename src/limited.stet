@@ -1,6 +1,7 @@
 // Finds the highest power point within an inverter's limits.
 import ./diode { Module }
 import ./inverter { Limit, Limits, Stretch }
+import ./scan
 import ./search { Solution }
 import ./series { Point }
 
@@ -11,8 +12,21 @@ pub data Outcome {
   held_by: Limit?,
 }
 
+pub spec fn is_scan_within(stretch: Stretch, whole_scan: [Point], points: [Point]) -> Bool {
+  points.size >= 2
+    and identical(points[0], stretch.first)
+    and identical(points[points.size - 1], stretch.last)
+    and identical(
+      points[1..points.size - 1],
+      whole_scan.filter(point => stretch.first.current < point.current < stretch.last.current)[..],
+    )
+}
+
 // The stretch's two ends, and the points of the whole scan that are between them.
 fn scan_within(stretch: Stretch, whole_scan: [Point]) -> List<Point> {
+  proved require stretch.first.current <= stretch.last.current and scan.is_in_order(whole_scan)
+  claim is_scan_within(stretch, whole_scan, result) and scan.is_in_order(result)
+
   var points: List<Point> = [stretch.first]
   for point in whole_scan {
     if stretch.first.current < point.current < stretch.last.current { points.push(point) }
@@ -27,15 +41,54 @@ fn beats(point: Point, other: Point) -> Bool {
   point.power > other.power or (point.power == other.power and point.current < other.current)
 }
 
+// The rival breaks a limit, or has less power, or has as much at a current that's no lower.
+pub spec fn is_no_better(limits: Limits, rival: Point, best: Point) -> Bool {
+  not limits.are_met(rival.current, rival.voltage)
+    or rival.power < best.power
+    or (rival.power == best.power and rival.current >= best.current)
+}
+
+pub spec fn has_nothing_better(limits: Limits, solution: Solution, best: Point) -> Bool {
+  (every point in solution.points { is_no_better(limits, point, best) })
+    and every peak in solution.peaks { is_no_better(limits, peak.refined, best) }
+}
+
+spec fn is_in(solution: Solution, wanted: Point) -> Bool {
+  (any point in solution.points { identical(point, wanted) })
+    or any peak in solution.peaks { identical(peak.refined, wanted) }
+}
+
+proof fn is_on_scanned_curve(modules: [Module], solution: Solution, point: Point) {
+  require search.is_solution_of(modules, solution)
+
+  claim if is_in(solution, point) {
+    series.is_on_curve(modules, point) and 0.0 <= point.current <= series.largest_current(modules)
+  }
+}
+
 // Returns the best of `start` and of the solution's allowed points. Even points inside the stretch
 // are tested, so that no rounding of a voltage can make the answer break a limit.
 fn best_allowed(limits: Limits, start: Point, solution: Solution) -> Point {
+  proved require start.is_finite() and (every point in solution.points { point.is_finite() })
+  proved require every peak in solution.peaks { peak.refined.is_finite() }
+  claim identical(result, start) or (limits.allow(result) and is_in(solution, result))
+  claim is_no_better(limits, start, result) and has_nothing_better(limits, solution, result)
+
   var best = start
-  for peak in solution.peaks {
+  for index, peak in solution.peaks {
+    invariant best.is_finite() and is_no_better(limits, start, best)
+    invariant identical(best, start) or (limits.allow(best) and is_in(solution, best))
+    invariant every done in solution.peaks[..index] { is_no_better(limits, done.refined, best) }
+
     if limits.allow(peak.refined) and beats(peak.refined, best) { best = peak.refined }
   }
 
-  for point in solution.points {
+  for index, point in solution.points {
+    invariant best.is_finite() and is_no_better(limits, start, best)
+    invariant identical(best, start) or (limits.allow(best) and is_in(solution, best))
+    invariant every peak in solution.peaks { is_no_better(limits, peak.refined, best) }
+    invariant every done in solution.points[..index] { is_no_better(limits, done, best) }
+
     if limits.allow(point) and beats(point, best) { best = point }
   }
 
@@ -44,10 +97,54 @@ fn best_allowed(limits: Limits, start: Point, solution: Solution) -> Point {
 
 // Returns none if no current is allowed.
 pub fn solve(modules: [Module], unlimited: Solution, limits: Limits) -> Outcome? {
+  proved require search.is_solution_of(modules, unlimited)
+
+  // The point is on the curve, and breaks no limit.
+  claim if succeeds and result is some(outcome) {
+    inverter.is_allowed_point(modules, limits, outcome.best)
+  }
+
+  // No point or peak of either scan that's within the limits beats it, and nor does either end.
+  claim if succeeds and result is some(outcome) {
+    has_nothing_better(limits, unlimited, outcome.best)
+      and has_nothing_better(limits, outcome.scanned, outcome.best)
+      and outcome.stretch.first.power <= outcome.best.power
+      and outcome.stretch.last.power <= outcome.best.power
+  }
+
+  claim if succeeds and result is some(outcome) {
+    outcome.stretch.has_allowed_ends(modules, limits)
+      and is_scan_within(outcome.stretch, unlimited.points, outcome.scanned.points)
+      and search.is_solution_of(modules, outcome.scanned)
+  }
+
+  // If any current is allowed, there's a point, and that current is in the stretch.
+  claim if succeeds and series.voltage_never_rises(modules) {
+    every current: F64 {
+      if inverter.is_allowed(modules, limits, current) {
+        result is some(outcome)
+          and outcome.stretch.first.current <= current <= outcome.stretch.last.current
+      }
+    }
+  }
+
+  // A missing bracket or an overflow at any current that's tried leaves no answer.
+  claim if succeeds { series.point_at never failed }
+
+  // Nothing else does.
+  claim if fails failure { scan.is_failure_in_range(modules, failure) }
+  claim never panics
+  claim terminates
+
   stretch = try inverter.allowed_stretch(modules, limits)
   scanned = search.compare_peaks(modules, scan_within(stretch, unlimited.points))
 
   // The unlimited peaks compete too, so limits that the unlimited answer meets cost nothing.
   best = best_allowed(limits, best_allowed(limits, stretch.first, scanned), unlimited)
+  prove inverter.is_allowed_point(modules, limits, best) by {
+    is_on_scanned_curve(modules, scanned, best)
+    is_on_scanned_curve(modules, unlimited, best)
+  }
+
   Outcome { stretch, scanned, best, held_by: limits.holder_of(best, modules, stretch) }
 }

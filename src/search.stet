@@ -185,11 +185,22 @@ pub fn compare_peaks(modules: [Module], take points: List<Point>) -> Solution {
   Solution { points, highest_scanned, peaks, winner }
 }
 
+// Its points are in order along the part of the curve that's scanned, and its peaks refine them.
+pub spec fn is_solution_of(modules: [Module], solution: Solution) -> Bool {
+  scan.is_in_order(solution.points)
+    and (every point in solution.points {
+      series.is_on_curve(modules, point) and 0.0 <= point.current <= series.largest_current(modules)
+    })
+    and every peak in solution.peaks { is_refinement(modules, solution.points, peak) }
+}
+
 pub fn solve(modules: [Module], steps: scan.Steps) -> Solution {
   claim if succeeds {
     scan.is_scan_of(modules, steps, result.points)
       and every peak in result.peaks { is_refinement(modules, result.points, peak) }
   }
+
+  claim if succeeds { is_solution_of(modules, result) }
 
   // A missing bracket or an overflow at any current that's tried leaves no answer.
   claim if succeeds { series.point_at never failed }

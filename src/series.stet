@@ -11,8 +11,12 @@ pub spec fn total_voltage(modules: [Module], current: F64) -> F64 {
   total_voltage(modules[..modules.size - 1], current) + last.voltage_in(state)
 }
 
+pub spec fn Point.is_finite(self) -> Bool {
+  @current.is_finite() and @voltage.is_finite() and @power.is_finite()
+}
+
 pub spec fn is_on_curve(modules: [Module], point: Point) -> Bool {
-  point.power.is_finite()
+  point.is_finite()
     and point.voltage == total_voltage(modules, point.current)
     and point.power == point.current * point.voltage
 }
