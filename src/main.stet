@@ -65,6 +65,26 @@ fn main() -> u8 {
 
   claim before module_file.parse(bytes) { last io.read returned saved and saved == bytes }
 
+  // The search within the limits has those modules, that solution and the limits that were asked.
+  claim before limited.solve(modules, solution, limits) {
+    last module_file.parse returned parsed
+      and identical(parsed.modules[..], modules)
+      and last search.solve returned solved
+      and identical(solved, solution)
+      and any cli.read<Options>(_, _, _, _, _) returned options {
+        options.min_voltage == limits.min_voltage
+          and options.max_voltage == limits.max_voltage
+          and options.max_current == limits.max_current
+      }
+  }
+
+  // Its outcome is what's reported, and only its finding none is reported as no point.
+  claim before report.describe_limited(_, _, outcome) {
+    last limited.solve returned found and found is some(best) and identical(best, outcome)
+  }
+
+  claim before report.describe_no_point(_) { last limited.solve returned found and found is none }
+
   options = cli.read<Options>("shaded-string") catch e { return cli.report(e) }
   contents = io.read(options.file.path()) catch e { return stop(bad_input, "{e}") }
   file = module_file.parse(contents) catch e { return stop(bad_input, e.message()) }
