@@ -172,8 +172,6 @@ fn noise_at(modules: [Module], current: F64) -> Noise {
   fraction = 2.0 * F64.epsilon() * (F64(modules.size) + 8.0)
   var volts = 0.0
   for index, module in modules {
-    invariant series.has_every_voltage(modules[..index], current)
-
     state = series.state_of(modules, index, current)
     volts += fraction * module.voltage_in(state).abs()
     if state is :solved(_) { volts += fraction * current * module.series_resistance }

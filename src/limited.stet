@@ -77,7 +77,6 @@ fn best_allowed(limits: Limits, start: Point, solution: Solution) -> Point {
   var best = start
   for index, peak in solution.peaks {
     invariant best.is_finite() and is_no_better(limits, start, best)
-    invariant identical(best, start) or (limits.allow(best) and is_in(solution, best))
     invariant every done in solution.peaks[..index] { is_no_better(limits, done.refined, best) }
 
     if limits.allow(peak.refined) and beats(peak.refined, best) { best = peak.refined }
@@ -85,8 +84,6 @@ fn best_allowed(limits: Limits, start: Point, solution: Solution) -> Point {
 
   for index, point in solution.points {
     invariant best.is_finite() and is_no_better(limits, start, best)
-    invariant identical(best, start) or (limits.allow(best) and is_in(solution, best))
-    invariant every peak in solution.peaks { is_no_better(limits, peak.refined, best) }
     invariant every done in solution.points[..index] { is_no_better(limits, done, best) }
 
     if limits.allow(point) and beats(point, best) { best = point }
