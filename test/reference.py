@@ -3,6 +3,7 @@
 
 Voltages come from the equation's closed form, by Lambert's W. Peaks come from no scan: between two
 currents at which bypass diodes turn on, power is concave, so each such stretch has one maximum.
+An inverter's limits only cut those stretches short.
 """
 import math
 import os
@@ -32,24 +33,32 @@ def cell_voltage(module, current):
     return scale * (u - offset) - current * series
 
 
+def voltage(modules, current):
+    return sum(max(cell_voltage(m, current), -m.bypass_drop) for m in modules)
+
+
 def power(modules, current):
-    return current * sum(max(cell_voltage(m, current), -m.bypass_drop) for m in modules)
+    return current * voltage(modules, current)
 
 
-def bypass_current(module):
-    low, high = 0.0, 1000.0
+def last_current(is_low_enough, high):
+    low = 0.0
     for _ in range(70):
         middle = (low + high) / 2
-        if cell_voltage(module, middle) > -module.bypass_drop:
+        if is_low_enough(middle):
             low = middle
         else:
             high = middle
     return low
 
 
-def true_maximum(modules):
-    edges = sorted({0.0, *map(bypass_current, modules)})
-    best = 0.0
+def bypass_current(module):
+    return last_current(lambda current: cell_voltage(module, current) > -module.bypass_drop, 1000.0)
+
+
+def best_current(modules, first=0.0, last=1000.0):
+    edges = sorted({first, last, *(c for c in map(bypass_current, modules) if first < c < last)})
+    summits = [first]
     for low, high in zip(edges, edges[1:]):
         for _ in range(70):
             third = (high - low) / 3
@@ -57,18 +66,25 @@ def true_maximum(modules):
                 low += third
             else:
                 high -= third
-        best = max(best, power(modules, low))
-    return best
+        summits.append(low)
+    return max(summits, key=lambda current: power(modules, current))
 
 
-def run(modules, *options):
-    """Returns the answer's power and current, and the margin that the report allows itself."""
+def run_program(modules, *options):
     with open("modules.csv", "w") as file:
         for row in [Module._fields, *modules]:
             print(*row, sep=",", file=file)
-    report = subprocess.check_output([os.environ["PROGRAM"], *options, "modules.csv"], text=True)
-    watts, amperes = re.match(r"Highest power point: (\S+) W at (\S+) A", report).groups()
-    return float(watts), float(amperes), float(re.search(r"at most about (\S+) W", report)[1])
+    command = [os.environ["PROGRAM"], *options, "modules.csv"]
+    return subprocess.run(command, text=True, capture_output=True)
+
+
+def run(modules, *options):
+    """Returns the first answer's power and current, and the margin that it allows itself."""
+    outcome = run_program(modules, *options)
+    outcome.check_returncode()
+    watts, amperes = re.match(r".*: (\S+) W at (\S+) A", outcome.stdout).groups()
+    margin = re.search(r"at most about (\S+) W", outcome.stdout)[1]
+    return float(watts), float(amperes), float(margin)
 
 
 def random_module(rng):
@@ -83,7 +99,7 @@ def random_module(rng):
 
 
 def check(modules):
-    expected = true_maximum(modules)
+    expected = power(modules, best_current(modules))
     rounding = expected * 6e-6  # The report has six significant digits.
 
     watts, amperes, _ = run(modules)
@@ -97,6 +113,72 @@ def check(modules):
     assert watts - rounding <= expected <= watts + margin + rounding, (modules, watts, margin)
 
 
+def shows(text, number):
+    return math.isclose(float(text), number, rel_tol=6e-6, abs_tol=1e-9)
+
+
+def check_limits(modules, limits):
+    """Returns what holds the best point, or None if no point is within the limits."""
+    options = [f"--{name}={value}" for name, value in limits.items()]
+    outcome = run_program(modules, *options)
+    context = (modules, limits, outcome)
+
+    lowest, highest = limits.get("min-voltage", -math.inf), limits.get("max-voltage", math.inf)
+    top = min(max(m.light_current for m in modules), limits.get("max-current", math.inf))
+    open_circuit = voltage(modules, 0.0)
+    if open_circuit < lowest or voltage(modules, top) > highest:
+        assert outcome.returncode == 4 and outcome.stdout == "", context
+        assert shows(outcome.stderr.split()[-2], open_circuit), context
+        return None
+
+    first = last_current(lambda current: voltage(modules, current) > highest, top)
+    last = last_current(lambda current: voltage(modules, current) >= lowest, top)
+    amperes = best_current(modules, first, last)
+    volts, watts = voltage(modules, amperes), power(modules, amperes)
+    unlimited = power(modules, best_current(modules))
+    bypassed = [n for n, m in enumerate(modules, 1) if amperes > bypass_current(m)]
+    gaps = {
+        "minimum voltage": volts - lowest,
+        "maximum voltage": highest - volts,
+        "maximum current": limits.get("max-current", math.inf) - amperes,
+    }
+    holder = next((name for name, gap in gaps.items() if gap < 1e-6), "none")
+
+    assert outcome.returncode == 0, context
+    block = dict(line.split(": ") for line in outcome.stdout.splitlines()[:6])
+    assert block["Held by"] == holder, (holder, context)
+    assert block["Bypassed modules"] == (", ".join(map(str, bypassed)) or "none"), context
+    for heading, numbers in {
+        "Within the limits": [watts, amperes, volts],
+        "Cost of the limits": [unlimited - watts, 100 * (1 - watts / unlimited)],
+        "Open-circuit voltage": [open_circuit],
+        "Allowed currents": [first, last],
+    }.items():
+        figures = re.findall(r"-?\d[\d.e+-]*", block[heading])
+        assert len(figures) == len(numbers) and all(map(shows, figures, numbers)), (numbers, context)
+
+    coarse, _, margin = run(modules, "--steps", "5", *options)
+    assert coarse * (1 - 6e-6) <= watts <= (coarse + margin) * (1 + 6e-6), (coarse, context)
+    return holder
+
+
+def random_limits(rng, modules):
+    open_circuit = voltage(modules, 0.0)
+    lowest = open_circuit * rng.uniform(0, 1.05)
+    limits = {
+        "min-voltage": lowest,
+        "max-voltage": lowest + open_circuit * 10 ** rng.uniform(-4, 0),
+        "max-current": rng.uniform(0.1, 10),
+    }
+    return dict(rng.sample(sorted(limits.items()), rng.randint(1, 3)))
+
+
 rng = random.Random(1)
 for size in [*range(1, 13)] * 4 + [30, 90]:
     check([random_module(rng) for _ in range(size)])
+
+holders = set()
+for size in [*range(1, 9)] * 6 + [30]:
+    modules = [random_module(rng) for _ in range(size)]
+    holders.add(check_limits(modules, random_limits(rng, modules)))
+assert holders == {"minimum voltage", "maximum voltage", "maximum current", "none", None}, holders
