@@ -24,8 +24,6 @@ data Options {
   max_voltage: diode.Positive?,     // the inverter's highest voltage (above 0 and --min-voltage)
   max_current: diode.Positive?,     // the inverter's largest current (above 0)
 }
-  where not (min_voltage is some(lowest) and max_voltage is some(highest) and lowest >= highest),
-    "--min-voltage must be below --max-voltage"
 
 Options is cli.Cli {
   file as "FILE",
@@ -86,6 +84,12 @@ fn main() -> u8 {
   claim before report.describe_no_point(_) { last limited.solve returned found and found is none }
 
   options = cli.read<Options>("shaded-string") catch e { return cli.report(e) }
+  if options.min_voltage is some(lowest)
+      and options.max_voltage is some(highest)
+      and lowest >= highest {
+    return cli.report(cli.invalid("shaded-string", "--min-voltage must be below --max-voltage"))
+  }
+
   contents = io.read(options.file.path()) catch e { return stop(bad_input, "{e}") }
   file = module_file.parse(contents) catch e { return stop(bad_input, e.message()) }
   solution = search.solve(file.modules, options.steps) catch e {
