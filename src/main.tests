@@ -1,5 +1,4 @@
 // These tests run the real main on a simulated machine.
-import arrays
 import tasks
 import server/scenarios { CommandResult, run_command }
 import ./helpers { file_of, header, linear, panel, unsolvable, unsolvable_when_refined }
@@ -220,9 +219,9 @@ test "extreme values get a report or a message" (first: [Extreme; 6], second: [E
 }
 
 test "so do extreme limits" (first: [Extreme; 6], second: [Extreme; 6], sizes: [Extreme?; 3]) {
-  [lowest, highest, largest] = arrays.map(sizes, size => size?.text.to_float())
-  if highest == 0.0 or largest == 0.0 { return }
+  values = sizes.map(size => size?.text.to_float())
+  if values[1] == 0.0 or values[2] == 0.0 { return }  // The command line refuses these.
 
-  limits = Limits { min_voltage: lowest, max_voltage: highest, max_current: largest }
+  limits = Limits { min_voltage: values[0], max_voltage: values[1], max_current: values[2] }
   expect not respond_to(extreme_file(first, second), limits).lower_ascii().contains("nan")
 }
