@@ -1,7 +1,7 @@
 # Notes
 
 ## Open questions
-1. What if the voltage jumps over the whole window between one float of current and the next? An exact current would meet the limits, but there's no point that can be computed, so today it exits 4. It takes a window far narrower than an inverter's, or a module with almost no shunt and almost no saturation current. The alternative is to report the nearest point, which would break a limit.
+1. Should a note that reads as a whole row be refused? With `name` as the first column, `#1,9,1e-10,1.5,0.3,400,0.5` used to be a module named #1. It can't be told from a row that was switched off on purpose, so today it's a note, and an older file with such a name loses that module with no message. Writing `"#1"` keeps it. Refusing such lines would catch those files, but then a `#` couldn't switch a row off.
 
 ## Rules that must always hold
 1. A module's voltage is a root of its single-diode equation, from inside a bracket that was shown to contain it, unless its bypass diode conducts. If no bracket is found, I'm told so, and get no answer.
@@ -12,7 +12,9 @@
 6. A mistake in my file is refused, with its line. No module is skipped, and no value is guessed.
 7. The point within the limits is on my string's curve and, before rounding for display, breaks none of my limits.
 8. No scanned point or refined peak within the limits beats it, and nor does either end of the allowed currents.
-9. I'm only told that no point is within the limits when no current meets them.
+9. I'm only told that no point is within the limits when no current that can be computed meets them.
+10. A note has no effect on any figure in my report.
+11. A mistake is reported on the line where my editor shows it. Every line counts, notes and blank lines too.
 
 ## Other rules
 - Of peaks with exactly equal power, the one at the lowest current wins. That also settles a tie between a peak of the whole scan and one of the scan within the limits.
@@ -22,7 +24,10 @@
 - Figures are rounded to six significant digits, after all comparing is done. Brackets are shown in full.
 - Column names ignore case. Blank lines, a byte-order mark and spaces around a cell are ignored. That includes no-break and other Unicode spaces, except outside a cell's quotes.
 - Each row is one line, which ends in LF or CR LF. A cell with a line break is refused, even in quotes, since it can't be told from stray quotes that have joined two rows.
-- The file has to be UTF-8.
+- A note is one line too. One with a lone CR is refused, since an editor may show a line break there, with a module after it.
+- Only plain spaces and tabs may come before a note's `#`. After any other space, such as a no-break one, the line is read as CSV.
+- A lone CR in a blank line is ignored, and isn't counted as a line break.
+- The file has to be UTF-8, and that includes its notes.
 - A file with no modules is refused, and only a file's first mistake is reported.
 - Only the command line's first mistake is reported. A minimum voltage that isn't below the maximum names both options.
 - A point is held by a limit if only rounding noise separates it from that limit. It's held by the limit that ends the allowed currents even where the curve is so steep that no current gives exactly that voltage.
