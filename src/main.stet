@@ -16,6 +16,9 @@ import ./search
 // saturation_current (A), voltage_scale (V), series_resistance (ohms), shunt_resistance (ohms),
 // bypass_drop (V) and, if you like, name.
 //
+// A line that starts with #, after any spaces or tabs, is a note, and is passed over. If a row
+// starts with a name such as #1, put that name in quotes.
+//
 // With any of an inverter's limits, the report starts with the best point within them.
 data Options {
   file: cli.File,

@@ -1,4 +1,4 @@
-// Reads a string's modules from CSV text, one module to a line.
+// Reads a string's modules from CSV text, one module to a line, and passes over its notes.
 import csv
 import unicode
 import ./diode { Module, NonNegative, Positive }
@@ -119,9 +119,27 @@ fn read_module(row: Row) -> Module {
   }
 }
 
-// No module is skipped: each line that isn't blank gives one, except for the header.
+const indentation = ascii_set(" \t")
+
+// An editor may show a lone CR as a line break, with a module after it. So a line that has one
+// isn't a note, and `split_cells` refuses it.
+fn is_note(line: Str) -> Bool {
+  claim result == reads_as_note(line)
+
+  line.trim_start_chars(indentation).starts_with("#") and not line.has('\r')
+}
+
+spec fn reads_as_note(line: [u8]) -> Bool {
+  not line.has('\r') and any at in 0..line.size {
+    line[at] == '#' and every before in 0..at { line[before] is ' ' | '\t' }
+  }
+}
+
+spec fn is_header_or_row(line: Str) -> Bool { not line.is_blank() and not reads_as_note(line) }
+
+// No module is skipped: each line that isn't blank or a note gives one, except for the header.
 pub spec fn has_module_for_each_line(file: ModuleFile, text: Str) -> Bool {
-  file.modules.size == text.lines().count(line => not line.is_blank()) - 1
+  file.modules.size == text.lines().count(line => is_header_or_row(line)) - 1
 }
 
 fn parse_text(text: Str) -> ModuleFile {
@@ -142,10 +160,10 @@ fn parse_text(text: Str) -> ModuleFile {
   var header: List<Column>? = none, names = List<Text>(), modules = List<Module>()
   for index, line in lines {
     invariant if header is none { modules.is_empty() }
-    invariant lines[..index].count(earlier => not earlier.is_blank())
+    invariant lines[..index].count(earlier => is_header_or_row(earlier))
       == modules.size + if header is none { 0 } else { 1 }
 
-    if line.is_blank() { continue }
+    if line.is_blank() or is_note(line) { continue }
     if header is some(columns) {
       row = read_row(line, index + 1, columns)
       names.push(row.cells.get(:name) else "")

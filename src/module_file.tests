@@ -194,3 +194,69 @@ test "a short line of quotes, commas and invisible characters is blank or refuse
   outcome = refusal("{header}\n{line}\n9,1e-10,1.5,0.3,400,0.5")
   expect if line.is_blank() { outcome == "accepted" } else { outcome.starts_with("line 2: ") }
 }
+
+test "a note is passed over, wherever it stands and whatever it says" {
+  row = "sun,9,1e-10,1.5,0.3,400,0.5"
+  note = each("", " ", "\t", " \t ") + "#" + each("", "#", " 3 pm, 25 °C", "\"open", row)
+  lines: List<Text> = [note, "name,{header}", note, row, note, note, row, note]
+  file = parse(each("", "\u{feff}") + lines.join(each("\n", "\r\n")))
+  expect file.names == ["sun", "sun"] and file.modules == [panel(9.0), panel(9.0)]
+}
+
+test "a # is ordinary text after anything but spaces and tabs" {
+  row = "9,1e-10,1.5,0.3,400,0.5"
+  expect parse("name,{header}\nroof #1,{row}\n\"#2\",{row}\n\u{a0}#3,{row}").names
+    == ["roof #1", "#2", "#3"]
+  expect parse("{header},name\n{row},#1").names == ["#1"]
+  expect refusal("{header}\n{row} # shaded")
+    == "line 2: bypass_drop must be a finite number, not \"0.5 # shaded\""
+}
+
+test "a note can't hide a row behind a lone CR" {
+  row = "9,1e-10,1.5,0.3,400,0.5"
+  expect refusal("{header}\n{row}\n# oak\r{row}\n") == "line 3: a CR isn't followed by an LF"
+  expect refusal("# roof\r{header}\r{row}\r") == "line 1: a CR isn't followed by an LF"
+}
+
+test "a note has to be UTF-8, and counts in the line of bytes that aren't" {
+  row = "9,1e-10,1.5,0.3,400,0.5"
+  expect refusal(concat(["# roof\n# 25 ", [0xb0], "C", each("", "\n{header}\n{row}")]))
+    == "line 2: it isn't UTF-8 text"
+  expect refusal(concat(["# roof\n{header}\n# oak\n", [0xa0], row]))
+    == "line 4: it isn't UTF-8 text"
+}
+
+data Note { is_indented: Bool, words: Text }
+
+fn Note.line(self) -> Text {
+  "{if @is_indented { " \t" } else { "" }}#{@words.replace("\n", "").replace("\r", "")}\n"
+}
+
+table FileLine | text: Str {
+  headings     | "name,{header}"
+  sun          | "sun,9,1e-10,1.5,0.3,400,0.5"
+  tree         | "tree #2,7.5,1e-10,1.5,0.3,480,0.5"
+  blank        | ""
+  negative     | "tree,-7.5,1e-10,1.5,0.3,480,0.5"
+}
+
+test "notes change nothing but the line of a mistake" (notes: [List<Note>; 4]) {
+  lines = [each(FileLine.headings, :sun), each(FileLine.all), each(FileLine.all)]
+  var plain = "", noted = "", line_numbers = List<Int>()
+  for index, notes_above in notes {
+    for note in notes_above { noted.add(note.line()) }
+    if lines.get(index) is some(line) {
+      plain.add("{line.text}\n")
+      noted.add("{line.text}\n")
+      line_numbers.push(noted.count("\n"))
+    }
+  }
+
+  file = parse(plain) catch e {
+    moved = InvalidFile { ..e, line: line_numbers[e.line - 1] }
+    expect refusal(noted) == moved.message()
+    return
+  }
+
+  expect parse(noted) == file
+}

@@ -50,6 +50,7 @@ expect_text err 'the report is incomplete'
 
 expect_exit 0 "$PROGRAM" --help
 expect_text out light_current
+expect_text out 'is a note'
 expect_text out '--min-voltage V'
 expect_text out '--max-voltage V'
 expect_text out '--max-current A'
