@@ -60,6 +60,167 @@ test "a missing file is reported" with scenarios {
   expect run_on(roof, "other.csv") == refusal(2, "\"other.csv\": no such file or folder")
 }
 
+test "notes can stand above the header" with scenarios {
+  file = """
+    # 21 December, 3 pm
+    # Datasheet values at 25 °C
+    name,{header}
+    sun,9,1e-10,1.5,0.3,400,0.5
+    tree,7.5,1e-10,1.5,0.3,480,0.5
+    chimney,2.5,1e-10,1.5,0.3,1440,0.5
+
+    """
+  stdout = """
+    Highest power point: 452.799 W at 7.22721 A and 62.652 V
+
+    Every peak in the scan:
+    peak  scanned W  refined W  current A  voltage V
+       1     248.35     248.35    2.44317    101.651
+       2    452.799    452.799    7.22721     62.652  highest
+       3    252.319    252.319    8.45576    29.8399
+
+    Modules at the highest power point:
+    module  name     voltage V  found by
+         1  sun        33.1528  bracket [33.15280802660722, 33.152808026607225]
+         2  tree       29.9992  bracket [29.999169552826153, 29.999169552826157]
+         3  chimney       -0.5  bypass diode
+
+    Certified: none of the 10,001 scanned points beats the answer.
+    The highest of them has 452.799 W at 7.227 A.
+    Resolution: steps of 0.0009 A, from 0 to 9 A.
+    That is the limit of this claim: a peak between scanned points can be missed.
+    Such a peak could beat the answer by at most about 0.0563827 W.
+
+    """
+  expect run_on(file) == CommandResult { stdout }
+}
+
+test "notes between rows and at the end don't count in the modules' numbers" with scenarios {
+  file = "name,{header}\n#south side\nsun,9,1e-10,1.5,0.3,400,0.5\nsun,9,1e-10,1.5,0.3,400,0.5\n"
+    + "  # the oak is 12\" from the eave, and growing\n\n\t#\n"
+    + "tree,7.5,1e-10,1.5,0.3,480,0.5\n# checked on site"
+  stdout = """
+    Highest power point: 696.926 W at 7.29244 A and 95.5683 V
+
+    Every peak in the scan:
+    peak  scanned W  refined W  current A  voltage V
+       1    696.925    696.926    7.29244    95.5683  highest
+       2    517.326    517.329    8.46697    61.0997
+
+    Modules at the highest power point:
+    module  name  voltage V  found by
+         1  sun     33.0741  bracket [33.07412816287369, 33.0741281628737]
+         2  sun     33.0741  bracket [33.07412816287369, 33.0741281628737]
+         3  tree      29.42  bracket [29.4200482085489, 29.420048208548902]
+
+    Certified: none of the 101 scanned points beats the answer.
+    The highest of them has 696.925 W at 7.29 A.
+    Resolution: steps of 0.09 A, from 0 to 9 A.
+    That is the limit of this claim: a peak between scanned points can be missed.
+    Such a peak could beat the answer by at most about 8.6024 W.
+
+    """
+  expect run_on(file, "--steps 100 in.csv") == CommandResult { stdout }
+}
+
+test "a note can follow a byte-order mark, in a run with limits" with scenarios {
+  file = "\u{feff}# Saved from a spreadsheet\r\nname,{header}\r\nsun,9,1e-10,1.5,0.3,400,0.5\r\n"
+    + "sun,9,1e-10,1.5,0.3,400,0.5\r\n# \"worst hour\r\nchimney,2.5,1e-10,1.5,0.3,1440,0.5\r\n"
+  stdout = """
+    Within the limits: 332.653 W at 4.75218 A and 70 V
+    Held by: minimum voltage
+    Cost of the limits: 184.677 W (35.6981%)
+    Bypassed modules: 3
+    Open-circuit voltage: 111.536 V
+    Allowed currents: 0 to 4.75218 A
+    Certified: no scanned point within the limits beats this one.
+    A missed peak within them could beat it by at most about 0.00112286 W.
+
+    Highest power point: 517.329 W at 8.46697 A and 61.0997 V
+
+    Every peak in the scan:
+    peak  scanned W  refined W  current A  voltage V
+       1    249.306    249.306    2.44338    102.033
+       2    517.329    517.329    8.46697    61.0997  highest
+
+    Modules at the highest power point:
+    module  name     voltage V  found by
+         1  sun        30.7999  bracket [30.799855291100783, 30.799855291100787]
+         2  sun        30.7999  bracket [30.799855291100783, 30.799855291100787]
+         3  chimney       -0.5  bypass diode
+
+    Certified: none of the 10,001 scanned points beats the answer.
+    The highest of them has 517.329 W at 8.4672 A.
+    Resolution: steps of 0.0009 A, from 0 to 9 A.
+    That is the limit of this claim: a peak between scanned points can be missed.
+    Such a peak could beat the answer by at most about 0.0549846 W.
+
+    """
+  expect run_on(file, "--min-voltage 70 in.csv") == CommandResult { stdout }
+}
+
+test "a name can have a #" with scenarios {
+  file = """
+    name,{header}
+    # East roof
+    roof #1,9,1e-10,1.5,0.3,400,0.5
+    roof #2,4,1e-10,1.5,0.3,900,0.5
+
+    """
+  stdout = """
+    Highest power point: 256.548 W at 8.46329 A and 30.3131 V
+
+    Every peak in the scan:
+    peak  scanned W  refined W  current A  voltage V
+       1    254.099    254.103    3.87373    65.5966
+       2    256.548    256.548    8.46329    30.3131  highest
+
+    Modules at the highest power point:
+    module  name     voltage V  found by
+         1  roof #1    30.8131  bracket [30.813081181034146, 30.81308118103415]
+         2  roof #2       -0.5  bypass diode
+
+    Certified: none of the 1,001 scanned points beats the answer.
+    The highest of them has 256.548 W at 8.46 A.
+    Resolution: steps of 0.009 A, from 0 to 9 A.
+    That is the limit of this claim: a peak between scanned points can be missed.
+    Such a peak could beat the answer by at most about 0.27256 W.
+
+    """
+  expect run_on(file, "--steps 1000 in.csv") == CommandResult { stdout }
+}
+
+test "a row can't end with a note" with scenarios {
+  file = """
+    # East roof
+    name,{header}
+    sun,9,1e-10,1.5,0.3,400,0.5
+    tree,7.5,1e-10,1.5,0.3,480,0.5 # shaded after 3 pm
+
+    """
+  expect run_on(file)
+    == refusal(2, "line 4: bypass_drop must be a finite number, not \"0.5 # shaded after 3 pm\"")
+}
+
+test "a mistake's line counts the notes above it" with scenarios {
+  file = """
+    # East roof
+
+    name,{header}
+    # in full sun
+    sun,9,1e-10,1.5,0.3,400,0.5
+    # behind the oak
+    tree,-7.5,1e-10,1.5,0.3,480,0.5
+
+    """
+  expect run_on(file) == refusal(2, "line 7: light_current can't be negative")
+}
+
+test "a file of notes has no modules, with a header or without" with scenarios {
+  expect run_on("# East roof\n{each("name,{header}\n", "")}# to be measured\n")
+    == refusal(2, "the file has no modules")
+}
+
 // Returns the block about the limits, which has to be followed by the report without them.
 fn block_for_roof(limits: Str, steps: Int = 10_000) -> Text {
   unlimited = run_on(roof, "--steps {steps} in.csv").stdout
