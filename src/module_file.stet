@@ -56,6 +56,8 @@ fn split_cells(text: Str, line: Size) -> List<Text> {
 
 // An unknown column is refused, since ignoring one such as "count" would solve the wrong string.
 fn read_header(text: Str, line: Size) -> List<Column> {
+  claim if fails InvalidFile(e) { e.line == line }
+
   var columns = List<Column>()
   for cell in split_cells(text, line) {
     heading = cell.lower_ascii()
@@ -80,6 +82,9 @@ fn read_header(text: Str, line: Size) -> List<Column> {
 data Row { line: Size, cells: Map<Column, Text> }
 
 fn read_row(text: Str, line: Size, columns: [Column]) -> Row {
+  claim if fails InvalidFile(e) { e.line == line }
+  claim if succeeds { result.line == line }
+
   cells = split_cells(text, line)
   if cells.size != columns.size {
     fail InvalidFile { line, mistake: :bad_csv(:wrong_cell_count) }
@@ -109,6 +114,8 @@ fn read_positive(row: Row, column: Column) -> Positive {
 }
 
 fn read_module(row: Row) -> Module {
+  claim if fails InvalidFile(e) { e.line == row.line }
+
   Module {
     light_current: read_non_negative(row, :light_current),
     saturation_current: read_positive(row, :saturation_current),
@@ -142,6 +149,10 @@ pub spec fn has_module_for_each_line(file: ModuleFile, text: Str) -> Bool {
   file.modules.size == text.lines().count(line => is_header_or_row(line)) - 1
 }
 
+spec fn is_line_to_read(text: Str, number: Int, line: Str) -> Bool {
+  text.lines().get(number - 1) == line and is_header_or_row(line)
+}
+
 fn parse_text(text: Str) -> ModuleFile {
   claim if succeeds {
     has_module_for_each_line(result, text) and result.modules.size > 0
@@ -155,6 +166,16 @@ fn parse_text(text: Str) -> ModuleFile {
       and read_number never failed
       and read_module never failed
   }
+
+  // A note is never blamed for a mistake.
+  claim if fails InvalidFile(e) {
+    e.mistake is :no_modules
+      or text.lines().get(e.line - 1) is some(line) and is_header_or_row(line)
+  }
+
+  // No note is read as the header or as a row, and each line is read under its own number.
+  claim before read_header(headings, number) { is_line_to_read(text, number, headings) }
+  claim before read_row(cells, number, _) { is_line_to_read(text, number, cells) }
 
   lines = text.lines()
   var header: List<Column>? = none, names = List<Text>(), modules = List<Module>()
