@@ -84,6 +84,8 @@ fn best_allowed(limits: Limits, start: Point, solution: Solution) -> Point {
 
   for index, point in solution.points {
     invariant best.is_finite() and is_no_better(limits, start, best)
+
+    // No allowed point that has been looked at beats the best so far.
     invariant every done in solution.points[..index] { is_no_better(limits, done, best) }
 
     if limits.allow(point) and beats(point, best) { best = point }

@@ -71,6 +71,8 @@ pub fn point_at(modules: [Module], current: F64) -> Point {
   var voltage = 0.0
   for index, module in modules {
     invariant identical(voltage, total_voltage(modules[..index], current))
+
+    // A module with no bracket ends the loop, so every earlier one has a voltage.
     invariant has_every_voltage(modules[..index], current)
 
     voltage += module.voltage_in(state_of(modules, index, current))
