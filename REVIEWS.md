@@ -50,3 +50,21 @@ These are known or deliberate, but could hurt a user.
 - Scans of 1 to 7 and 1,000,000 steps, a peak inside the first step, dark and nearly dark strings, and limits at the report's own figures.
 - Notes in each position, byte-order marks, Unicode spaces, control characters, quotes, odd numbers, a repeated header or row, Latin-1, UTF-16 and CR line endings.
 - A link, a pipe, a folder, a file cut short, and bad or repeated options.
+
+## 2027-01-06, second review, at 90d3f91
+No new bug was found. The one above is still there: its five modules give -3787.4 W.
+
+### For the owner to decide
+These follow the rules as they're written, but could hurt a user.
+1. **A row that's switched off with `#` still counts if an invisible character comes before the `#`.** Take a header and `sun,9,1e-10,1.5,0.3,400,0.5`, and use `cat` to add a file that has a byte-order mark and then `# old,9,1e-10,1.5,0.3,400,0.5`. The answer is 521.564 W and not 260.782 W, at exit 0, and the only sign is a module named "# old". A no-break space does the same. NOTES.md allows only spaces and tabs before a note, but also says that a byte-order mark is ignored.
+2. **Refining can climb the lower of two peaks at the default 10,000 steps,** though README.md speaks of "a very coarse scan". For four rows `m,LIGHT,1e-10,1.5,0.3,1e9,30` with light currents of 9, 0, 0.0003 and 0.0018, the answer is 0.00167958 W. The highest peak is 0.0144736 W, by a 50-digit solution, and `--steps 100000` finds it. The report's bound covers the gap. This was only seen where nearly dark modules with large drops put the peaks within the first few steps.
+3. **A note with a quote in it may not survive a CSV tool.** Python's csv module saves README.md's note as `"# the oak is 12"" from the eave"`, and the file is then refused at that line.
+
+### What was tried
+The first review compared the answers, so this one looked at the rest of the report, and at other kinds of string.
+- 1,500 random strings of up to 98 rows, at 30 to 10,000 steps, against a new solver that uses Newton's method and the curve's slope. They had single cells to 264-cell modules, 0.1 mA to 500 A, and drops from 0 to 1e100 V. Every row of the peak table, each module's voltage and bypass, and the bound on a missed peak agreed. Shuffling the rows and columns didn't change the power.
+- Each of those again with limits, often with a maximum current exactly on a scanned point or a light current. The power, "Held by", the bypassed modules and exit 4 agreed, and the report below the block was unchanged.
+- 800 strings with shade close to the sunny modules' peak current, some on a single cell, which all agreed. 600 with nearly dark modules, of which 10 missed the highest peak (item 2).
+- Shunts up to 1e300 with `--min-voltage` or `--max-current`, which don't show the bug above. Limits of -0, 1e-300 and 5e-324.
+- Lines of five million quotes, commas, spaces or combining marks, five million notes, and a number with a million digits. Each took under a second. Also exponents beyond 64 bits, and terminal escapes in names.
+- A file replaced during a run, a pipe that stalls for 40 s, the report piped back in, a closed standard output, and file names that start with a dash or aren't UTF-8.
