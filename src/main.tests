@@ -221,6 +221,25 @@ test "a file of notes has no modules, with a header or without" with scenarios {
     == refusal(2, "the file has no modules")
 }
 
+const named_header = "name,{header}"
+const after_light = "1e-10,1.5,0.3,400,0.5"  // a panel's values after its light current
+const sun = "sun,9,{after_light}"
+
+fn refusal_as_row_or_note(line: Int) -> CommandResult {
+  refusal(
+    2,
+    "line {line}: this starts with # but could be a module's row; "
+      + "quote the name, or move a note above the header",
+  )
+}
+
+test "a row that starts with # is refused, and not left out" with scenarios {
+  expect run_on("{named_header}\n{sun}\n#2,9,{after_light}\n#3,7.5,{after_light}\n")
+    == refusal_as_row_or_note(3)
+  expect run_on("{header}\n9,{after_light}\n7.5,{after_light}\n#N/A,{after_light}\n")
+    == refusal_as_row_or_note(4)
+}
+
 // Returns the block about the limits, which has to be followed by the report without them.
 fn block_for_roof(limits: Str, steps: Int = 10_000) -> Text {
   unlimited = run_on(roof, "--steps {steps} in.csv").stdout
