@@ -142,11 +142,29 @@ spec fn reads_as_note(line: [u8]) -> Bool {
   }
 }
 
+const values_in_row = 6
+
+// Quotes are ignored, since a note needn't close them.
+fn could_be_row(line: Str) -> Bool {
+  line.split(',').list().count(piece => not piece.is_blank()) >= values_in_row
+}
+
 spec fn is_header_or_row(line: Str) -> Bool { not line.is_blank() and not reads_as_note(line) }
 
 // No module is skipped: each line that isn't blank or a note gives one, except for the header.
 pub spec fn has_module_for_each_line(file: ModuleFile, text: Str) -> Bool {
   file.modules.size == text.lines().count(line => is_header_or_row(line)) - 1
+}
+
+spec fn is_below_header(lines: [Str], index: Int) -> Bool {
+  any above in 0..lines.size { above < index and is_header_or_row(lines[above]) }
+}
+
+// Nor is one lost by being taken for a note.
+pub spec fn has_no_row_in_a_note(text: Str) -> Bool {
+  every index, line in text.lines() {
+    if is_below_header(text.lines(), index) and reads_as_note(line) { not could_be_row(line) }
+  }
 }
 
 spec fn is_line_to_read(text: Str, number: Int, line: Str) -> Bool {
@@ -157,6 +175,8 @@ fn parse_text(text: Str) -> ModuleFile {
   claim if succeeds {
     has_module_for_each_line(result, text) and result.modules.size > 0
   }
+
+  claim if succeeds { has_no_row_in_a_note(text) }
 
   // No mistake is passed over.
   claim if succeeds {
@@ -200,7 +220,9 @@ fn parse_text(text: Str) -> ModuleFile {
 
 pub fn parse(contents: [u8]) -> ModuleFile {
   claim if succeeds {
-    contents.utf8() is some(text) and has_module_for_each_line(result, text)
+    contents.utf8() is some(text)
+      and has_module_for_each_line(result, text)
+      and has_no_row_in_a_note(text)
   }
 
   if contents.utf8() is some(text) { return parse_text(text) }

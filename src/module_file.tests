@@ -195,6 +195,20 @@ test "a short line of quotes, commas and invisible characters is blank or refuse
   expect if line.is_blank() { outcome == "accepted" } else { outcome.starts_with("line 2: ") }
 }
 
+test "a row is counted or refused, whatever its first cell starts with" {
+  var start = ""
+  for _ in 0..3 { start.add(each("", "#", " ", "\"", ",", "2", "\u{a0}")) }
+
+  row = "9,1e-10,1.5,0.3,400,0.5"
+  contents = each("name,{header}\nsun,{row}\n{start},{row}", "{header}\n{row}\n{start}{row}")
+  file = parse(contents) catch e {
+    expect e.line == 3
+    return
+  }
+
+  expect file.modules.size == 2
+}
+
 test "a note is passed over, wherever it stands and whatever it says" {
   row = "sun,9,1e-10,1.5,0.3,400,0.5"
   note = each("", " ", "\t", " \t ") + "#" + each("", "#", " 3 pm, 25 °C", "\"open", row)
