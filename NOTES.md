@@ -1,7 +1,7 @@
 # Notes
 
 ## Open questions
-1. Should a note that reads as a whole row be refused? With `name` as the first column, `#1,9,1e-10,1.5,0.3,400,0.5` used to be a module named #1. It can't be told from a row that was switched off on purpose, so today it's a note, and an older file with such a name loses that module with no message. Writing `"#1"` keeps it. Refusing such lines would catch those files, but then a `#` couldn't switch a row off.
+None.
 
 ## Rules that must always hold
 1. A module's voltage is a root of its single-diode equation, from inside a bracket that was shown to contain it, unless its bypass diode conducts. If no bracket is found, I'm told so, and get no answer.
@@ -15,6 +15,7 @@
 9. I'm only told that no point is within the limits when no current that can be computed meets them.
 10. A note has no effect on any figure in my report.
 11. A mistake is reported on the line where my editor shows it. Every line counts, notes and blank lines too.
+12. Every line below the header that could be a module's row is either counted or refused.
 
 ## Other rules
 - Of peaks with exactly equal power, the one at the lowest current wins. That also settles a tie between a peak of the whole scan and one of the scan within the limits.

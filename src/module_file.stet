@@ -23,6 +23,7 @@ pub type Mistake =
   | not_a_number(Column, Text)
   | negative(Column)
   | not_positive(Column)
+  | row_or_note
   | no_modules
 
 pub data InvalidFile { line: Size, mistake: Mistake }
@@ -38,6 +39,8 @@ pub fn InvalidFile.message(self) -> Text {
     :not_a_number(column, cell) => "{column} must be a finite number, not \"{cell}\""
     :negative(column) => "{column} can't be negative"
     :not_positive(column) => "{column} must be above 0"
+    :row_or_note => "this starts with # but could be a module's row; "
+      + "quote the name, or move a note above the header"
     :no_modules => return "the file has no modules"
   }
 
@@ -167,6 +170,13 @@ pub spec fn has_no_row_in_a_note(text: Str) -> Bool {
   }
 }
 
+// A note is only blamed for a mistake if it could be a row.
+spec fn may_be_blamed(lines: [Str], index: Int) -> Bool {
+  line = lines.get(index) else return false
+  is_header_or_row(line)
+    or (reads_as_note(line) and is_below_header(lines, index) and could_be_row(line))
+}
+
 spec fn is_line_to_read(text: Str, number: Int, line: Str) -> Bool {
   text.lines().get(number - 1) == line and is_header_or_row(line)
 }
@@ -187,10 +197,8 @@ fn parse_text(text: Str) -> ModuleFile {
       and read_module never failed
   }
 
-  // A note is never blamed for a mistake.
   claim if fails InvalidFile(e) {
-    e.mistake is :no_modules
-      or text.lines().get(e.line - 1) is some(line) and is_header_or_row(line)
+    e.mistake is :no_modules or may_be_blamed(text.lines(), e.line - 1)
   }
 
   // No note is read as the header or as a row, and each line is read under its own number.
@@ -204,7 +212,12 @@ fn parse_text(text: Str) -> ModuleFile {
     invariant lines[..index].count(earlier => is_header_or_row(earlier))
       == modules.size + if header is none { 0 } else { 1 }
 
-    if line.is_blank() or is_note(line) { continue }
+    if is_note(line) {
+      if header is none or not could_be_row(line) { continue }
+      fail InvalidFile { line: index + 1, mistake: :row_or_note }
+    }
+
+    if line.is_blank() { continue }
     if header is some(columns) {
       row = read_row(line, index + 1, columns)
       names.push(row.cells.get(:name) else "")

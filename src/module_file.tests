@@ -209,12 +209,30 @@ test "a row is counted or refused, whatever its first cell starts with" {
   expect file.modules.size == 2
 }
 
-test "a note is passed over, wherever it stands and whatever it says" {
+test "a note is passed over, wherever it stands" {
   row = "sun,9,1e-10,1.5,0.3,400,0.5"
-  note = each("", " ", "\t", " \t ") + "#" + each("", "#", " 3 pm, 25 °C", "\"open", row)
+  note = each("", " ", "\t", " \t ") + "#" + each("", "#", " 3 pm, 25 °C", "\"open", ",,,,,,")
   lines: List<Text> = [note, "name,{header}", note, row, note, note, row, note]
   file = parse(each("", "\u{feff}") + lines.join(each("\n", "\r\n")))
   expect file.names == ["sun", "sun"] and file.modules == [panel(9.0), panel(9.0)]
+}
+
+test "a # line with six pieces that aren't blank is refused, but only below the header" {
+  filled = each("9", "\"a")
+  blank = each("", " \u{a0}")
+  var line = "#", pieces = 1
+  for _ in 0..7 {
+    is_filled = each(true, false)
+    line.add(",{if is_filled { filled } else { blank }}")
+    if is_filled { pieces += 1 }
+  }
+
+  contents = "{line}\n{header}\n9,1e-10,1.5,0.3,400,0.5\n{line}"
+  if pieces >= 6 {
+    expect parse(contents) fails InvalidFile { line: 4, mistake: :row_or_note }
+  } else {
+    expect parse(contents).modules == [panel(9.0)]
+  }
 }
 
 test "a # is ordinary text after anything but spaces and tabs" {
@@ -242,8 +260,10 @@ test "a note has to be UTF-8, and counts in the line of bytes that aren't" {
 
 data Note { is_indented: Bool, words: Text }
 
+// It has at most five pieces, so it can't be a row.
 fn Note.line(self) -> Text {
-  "{if @is_indented { " \t" } else { "" }}#{@words.replace("\n", "").replace("\r", "")}\n"
+  words = @words.replace("\n", "").replace("\r", "")
+  "{if @is_indented { " \t" } else { "" }}#{words.split(',').list().first_items(5).join(",")}\n"
 }
 
 table FileLine | text: Str {
