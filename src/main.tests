@@ -240,6 +240,48 @@ test "a row that starts with # is refused, and not left out" with scenarios {
     == refusal_as_row_or_note(4)
 }
 
+test "a row that's switched off is refused after a byte-order mark or a space" with scenarios {
+  space = each("\u{feff}", "\u{a0}")
+  expect run_on("{named_header}\n{sun}\n{space}# old,9,{after_light}\n")
+    == refusal_as_row_or_note(3)
+}
+
+test "notes and quoted names that start with # are told apart" with scenarios {
+  file = """
+    # old,9,{after_light}
+    {named_header}
+    # East roof,,,,,,
+    {sun}
+    \u{feff}# West roof
+    "#2",9,{after_light}
+    \u{a0}# shaded at 1, 2, 3, 4, 5
+    "#3",7.5,{after_light}
+
+    """
+  stdout = """
+    Highest power point: 695.931 W at 7.28046 A and 95.5889 V
+
+    Every peak in the scan:
+    peak  scanned W  refined W  current A  voltage V
+       1    695.931    695.931    7.28046    95.5889  highest
+       2    517.329    517.329    8.46697    61.0997
+
+    Modules at the highest power point:
+    module  name  voltage V  found by
+         1  sun     33.0888  bracket [33.08875982832482, 33.088759828324825]
+         2  #2      33.0888  bracket [33.08875982832482, 33.088759828324825]
+         3  #3      29.4114  bracket [29.41138530650565, 29.411385306505654]
+
+    Certified: none of the 10,001 scanned points beats the answer.
+    The highest of them has 695.931 W at 7.2801 A.
+    Resolution: steps of 0.0009 A, from 0 to 9 A.
+    That is the limit of this claim: a peak between scanned points can be missed.
+    Such a peak could beat the answer by at most about 0.0859994 W.
+
+    """
+  expect run_on(file) == CommandResult { stdout }
+}
+
 // Returns the block about the limits, which has to be followed by the report without them.
 fn block_for_roof(limits: Str, steps: Int = 10_000) -> Text {
   unlimited = run_on(roof, "--steps {steps} in.csv").stdout
