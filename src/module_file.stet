@@ -139,10 +139,11 @@ fn is_note(line: Str) -> Bool {
   line.trim_start_chars(indentation).starts_with("#") and not line.has('\r')
 }
 
+// All that comes before its first # is Unicode spaces and byte-order marks.
 spec fn reads_as_note(line: [u8]) -> Bool {
-  not line.has('\r') and any at in 0..line.size {
-    line[at] == '#' and every before in 0..at { line[before] is ' ' | '\t' }
-  }
+  not line.has('\r')
+    and line.find('#') is some(at)
+    and every code in utf8_chars(line[..at]) { is_blank_char(code) }
 }
 
 const values_in_row = 6

@@ -235,6 +235,25 @@ test "a # line with six pieces that aren't blank is refused, but only below the 
   }
 }
 
+test "any spaces and byte-order marks before a # act as plain spaces, on any line" {
+  spaces = (
+    "\t\u{a0}\u{1680}\u{2000}\u{2003}\u{2007}\u{200a}\u{200b}\u{202f}\u{205f}\u{2060}"
+      + "\u{3000}\u{feff}"
+  ).char_list()
+  indentation = each("", " ", "\u{feff}") + "{spaces[each(0..spaces.size)]}"
+  row = "sun,9,1e-10,1.5,0.3,400,0.5"
+  note = each("# West roof", "#{row}")
+  at = each(0..3)
+
+  var plain: List<Text> = ["name,{header}", row]
+  var indented = copy plain
+  plain.insert(at, " {note}")
+  indented.insert(at, "{indentation}{note}")
+  expect refusal(indented.join("\n")) == refusal(plain.join("\n"))
+  file = parse(indented.join("\n")) catch _ { return }
+  expect file.names == ["sun"]
+}
+
 test "a # is ordinary text after anything but spaces and tabs" {
   row = "9,1e-10,1.5,0.3,400,0.5"
   expect parse("name,{header}\nroof #1,{row}\n\"#2\",{row}\n\u{a0}#3,{row}").names
