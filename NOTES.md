@@ -26,7 +26,7 @@ None.
 - Column names ignore case. Blank lines, a byte-order mark and spaces around a cell are ignored. That includes no-break and other Unicode spaces, except outside a cell's quotes.
 - Each row is one line, which ends in LF or CR LF. A cell with a line break is refused, even in quotes, since it can't be told from stray quotes that have joined two rows.
 - A note is one line too. One with a lone CR is refused, since an editor may show a line break there, with a module after it.
-- Only plain spaces and tabs may come before a note's `#`. After any other space, such as a no-break one, the line is read as CSV.
+- The zero-width characters U+200B to U+200D and U+2060 count as spaces before a `#`, in a blank line and in a blank piece of a note.
 - A lone CR in a blank line is ignored, and isn't counted as a line break.
 - The file has to be UTF-8, and that includes its notes.
 - A file with no modules is refused, and only a file's first mistake is reported.

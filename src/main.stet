@@ -16,9 +16,9 @@ import ./search
 // saturation_current (A), voltage_scale (V), series_resistance (ohms), shunt_resistance (ohms),
 // bypass_drop (V) and, if you like, name.
 //
-// A line that starts with #, after any spaces or tabs, is a note, and is passed over. Below the
-// header, it's refused if commas split it into six or more pieces that aren't blank, since it could
-// be a row. Put a name such as #1 in quotes, and move such a note above the header.
+// A line that starts with #, after any spaces or byte-order marks, is a note, and is passed over.
+// Below the header, it's refused if commas split it into six or more pieces that aren't blank,
+// since it could be a row. Put a name such as #1 in quotes, and move such a note above the header.
 //
 // With any of an inverter's limits, the report starts with the best point within them.
 data Options {

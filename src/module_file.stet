@@ -129,14 +129,13 @@ fn read_module(row: Row) -> Module {
   }
 }
 
-const indentation = ascii_set(" \t")
-
 // An editor may show a lone CR as a line break, with a module after it. So a line that has one
 // isn't a note, and `split_cells` refuses it.
 fn is_note(line: Str) -> Bool {
   claim result == reads_as_note(line)
 
-  line.trim_start_chars(indentation).starts_with("#") and not line.has('\r')
+  (indentation, words) = line.cut('#')
+  words is not none and indentation.is_blank() and not line.has('\r')
 }
 
 // All that comes before its first # is Unicode spaces and byte-order marks.

@@ -254,9 +254,9 @@ test "any spaces and byte-order marks before a # act as plain spaces, on any lin
   expect file.names == ["sun"]
 }
 
-test "a # is ordinary text after anything but spaces and tabs" {
+test "a # is ordinary text after anything that isn't blank" {
   row = "9,1e-10,1.5,0.3,400,0.5"
-  expect parse("name,{header}\nroof #1,{row}\n\"#2\",{row}\n\u{a0}#3,{row}").names
+  expect parse("name,{header}\nroof #1,{row}\n\"#2\",{row}\n\"\u{a0}#3\",{row}").names
     == ["roof #1", "#2", "#3"]
   expect parse("{header},name\n{row},#1").names == ["#1"]
   expect refusal("{header}\n{row} # shaded")
