@@ -282,6 +282,16 @@ test "notes and quoted names that start with # are told apart" with scenarios {
   expect run_on(file) == CommandResult { stdout }
 }
 
+test "a note can't hide a row behind U+2028" with scenarios {
+  expect run_on("{named_header}\n{sun}\n# note\u{2028}{sun}\n")
+    == refusal(2, "line 3: U+2028 can look like a line break, but only LF and CR LF end a line")
+}
+
+test "a blank line with a lone CR is the first mistake" with scenarios {
+  expect run_on("{named_header}\n\r\r\nsun,-9,{after_light}\n")
+    == refusal(2, "line 2: a CR isn't followed by an LF")
+}
+
 // Returns the block about the limits, which has to be followed by the report without them.
 fn block_for_roof(limits: Str, steps: Int = 10_000) -> Text {
   unlimited = run_on(roof, "--steps {steps} in.csv").stdout
