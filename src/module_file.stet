@@ -129,6 +129,15 @@ fn read_module(row: Row) -> Module {
   }
 }
 
+// Only LF and CR LF end a line, but an editor may show a line break at any of these.
+fn is_stray_break(char: Char) -> Bool {
+  char is '\r' | '\u{b}' | '\u{c}' | '\u{85}' | '\u{2028}' | '\u{2029}'
+}
+
+spec fn is_one_line(line: Str) -> Bool {
+  every char in line.chars { not is_stray_break(char) }
+}
+
 // An editor may show a lone CR as a line break, with a module after it. So a line that has one
 // isn't a note, and `split_cells` refuses it.
 fn is_note(line: Str) -> Bool {
@@ -201,6 +210,17 @@ fn parse_text(text: Str) -> ModuleFile {
     e.mistake is :no_modules or may_be_blamed(text.lines(), e.line - 1)
   }
 
+  // An editor shows the lines that were counted, up to the first mistake.
+  claim if succeeds {
+    every line in text.lines() { is_one_line(line) }
+  }
+
+  claim if fails InvalidFile(e) {
+    every index, line in text.lines() {
+      if index + 1 < e.line { is_one_line(line) }
+    }
+  }
+
   // No note is read as the header or as a row, and each line is read under its own number.
   claim before read_header(headings, number) { is_line_to_read(text, number, headings) }
   claim before read_row(cells, number, _) { is_line_to_read(text, number, cells) }
@@ -236,6 +256,7 @@ pub fn parse(contents: [u8]) -> ModuleFile {
     contents.utf8() is some(text)
       and has_module_for_each_line(result, text)
       and has_no_row_in_a_note(text)
+      and every line in text.lines() { is_one_line(line) }
   }
 
   if contents.utf8() is some(text) { return parse_text(text) }

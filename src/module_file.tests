@@ -313,3 +313,52 @@ test "notes change nothing but the line of a mistake" (notes: [List<Note>; 4]) {
 
   expect parse(noted) == file
 }
+
+// All that an editor may show as the end of a line.
+table Ending   | text: Str {
+  lf           | "\n"
+  cr_lf        | "\r\n"
+  cr           | "\r"
+  vertical_tab | "\u{b}"
+  form_feed    | "\u{c}"
+  next_line    | "\u{85}"
+  line         | "\u{2028}"
+  paragraph    | "\u{2029}"
+}
+
+type ShownLine = row | note | blank | negative | latin_1
+
+fn ShownLine.bytes(self) -> List<u8> {
+  match self {
+    :row => copy FileLine.sun.text.bytes
+    :note => copy "# oak".bytes
+    :blank => copy " ".bytes
+    :negative => copy FileLine.negative.text.bytes
+    :latin_1 => concat(["# 25 ", [0xb0], "C"])
+  }
+}
+
+test "a file has the rows that an editor shows, or is refused at its first wrong line" {
+  var contents = concat(["name,{header}\n{FileLine.sun.text}\n"])
+  var rows = 1, first_wrong_line: Int? = none
+  for number in 3..=4 {
+    line = each(ShownLine.all)
+    ending = each(Ending.all)
+    contents.extend(concat([line.bytes(), ending.text]))
+    if line is :row { rows += 1 }
+    if line is :negative | :latin_1 or ending is not :lf | :cr_lf {
+      first_wrong_line = first_wrong_line else number
+    }
+  }
+
+  match first_wrong_line {
+    some(number) => expect refusal(contents).starts_with("line {number}: ")
+    none => expect parse(contents).modules.size == rows
+  }
+}
+
+test "a line isn't blamed for what an editor shows on the next" {
+  start = concat(["name,{header}\n", each(ShownLine.all).bytes(), each(Ending.all).text])
+  message = refusal(concat([start, each(ShownLine.all).bytes()]))
+  if message.starts_with("line 2: ") { expect message == refusal(start) }
+}
