@@ -24,10 +24,9 @@ None.
 - A missing bracket at any current that's tried stops the run, even far from the answer or outside the limits. That's exit 1, even if no point is within the limits.
 - Figures are rounded to six significant digits, after all comparing is done. Brackets are shown in full.
 - Column names ignore case. Blank lines, a byte-order mark and spaces around a cell are ignored. That includes no-break and other Unicode spaces, except outside a cell's quotes.
-- Each row is one line, which ends in LF or CR LF. A cell with a line break is refused, even in quotes, since it can't be told from stray quotes that have joined two rows.
-- A note is one line too. One with a lone CR is refused, since an editor may show a line break there, with a module after it.
+- Each row is one line. A cell with a line break is refused, even in quotes, since it can't be told from stray quotes that have joined two rows.
 - The zero-width characters U+200B to U+200D and U+2060 count as spaces before a `#`, in a blank line and in a blank piece of a note.
-- A lone CR in a blank line is ignored, and isn't counted as a line break.
+- If a line has a stray line break, such as a lone CR, that's the mistake that's reported for it, unless bytes that aren't UTF-8 come first.
 - The file has to be UTF-8, and that includes its notes.
 - A file with no modules is refused, and only a file's first mistake is reported.
 - Only the command line's first mistake is reported. A minimum voltage that isn't below the maximum names both options.

@@ -17,6 +17,7 @@ pub type Column =
 
 pub type Mistake =
   | not_utf8
+  | stray_break(Char)
   | bad_csv(csv.ErrorKind)
   | unknown_column(Text)
   | missing_column(Column)
@@ -31,6 +32,9 @@ pub data InvalidFile { line: Size, mistake: Mistake }
 pub fn InvalidFile.message(self) -> Text {
   reason = match @mistake {
     :not_utf8 => "it isn't UTF-8 text"
+    :stray_break('\r') => "a CR isn't followed by an LF"
+    :stray_break(char) => "U+{Int(char).hex(4).upper_ascii()} can look like a line break, "
+      + "but only LF and CR LF end a line"
     :bad_csv(:unclosed_quote) => "a quote isn't closed before the line ends"
     :bad_csv(kind) => "{kind.message()}"
     :unknown_column(heading) =>
@@ -48,9 +52,8 @@ pub fn InvalidFile.message(self) -> Text {
 }
 
 // Each line is split by itself. CSV lets a quoted cell span lines, but then two stray quotes, such
-// as ditto marks, would hide a module inside a name. So would a lone CR between them.
+// as ditto marks, would hide a module inside a name.
 fn split_cells(text: Str, line: Size) -> List<Text> {
-  if text.has('\r') { fail InvalidFile { line, mistake: :bad_csv(:bare_cr) } }
   strict = csv.repair(text, ',', csv.Leniency { trim_around_quotes: true })
   rows = csv.rows(strict, ',') catch e { fail InvalidFile { line, mistake: :bad_csv(e.kind) } }
   [cells] = rows else panic("a line that isn't blank is one row")
@@ -138,20 +141,16 @@ spec fn is_one_line(line: Str) -> Bool {
   every char in line.chars { not is_stray_break(char) }
 }
 
-// An editor may show a lone CR as a line break, with a module after it. So a line that has one
-// isn't a note, and `split_cells` refuses it.
 fn is_note(line: Str) -> Bool {
   claim result == reads_as_note(line)
 
   (indentation, words) = line.cut('#')
-  words is not none and indentation.is_blank() and not line.has('\r')
+  words is not none and indentation.is_blank()
 }
 
 // All that comes before its first # is Unicode spaces and byte-order marks.
 spec fn reads_as_note(line: [u8]) -> Bool {
-  not line.has('\r')
-    and line.find('#') is some(at)
-    and every code in utf8_chars(line[..at]) { is_blank_char(code) }
+  line.find('#') is some(at) and every code in utf8_chars(line[..at]) { is_blank_char(code) }
 }
 
 const values_in_row = 6
@@ -179,10 +178,11 @@ pub spec fn has_no_row_in_a_note(text: Str) -> Bool {
   }
 }
 
-// A note is only blamed for a mistake if it could be a row.
+// A note or a blank line is only blamed if it has a stray break, or could be a row.
 spec fn may_be_blamed(lines: [Str], index: Int) -> Bool {
   line = lines.get(index) else return false
   is_header_or_row(line)
+    or not is_one_line(line)
     or (reads_as_note(line) and is_below_header(lines, index) and could_be_row(line))
 }
 
@@ -232,6 +232,10 @@ fn parse_text(text: Str) -> ModuleFile {
     invariant lines[..index].count(earlier => is_header_or_row(earlier))
       == modules.size + if header is none { 0 } else { 1 }
 
+    if line.char_list().first_where(is_stray_break) is some(char) {
+      fail InvalidFile { line: index + 1, mistake: :stray_break(char) }
+    }
+
     if is_note(line) {
       if header is none or not could_be_row(line) { continue }
       fail InvalidFile { line: index + 1, mistake: :row_or_note }
@@ -261,13 +265,15 @@ pub fn parse(contents: [u8]) -> ModuleFile {
 
   if contents.utf8() is some(text) { return parse_text(text) }
 
-  lines = contents.split('\n').list()
-  index = lines.find_where(line => line.utf8() is none) else panic("some line isn't UTF-8")
+  end = contents.find_invalid_utf8() else panic("some byte isn't UTF-8")
+  start = contents[..end].utf8() else panic("the bytes before it are")
+  line = start.count("\n") + 1
 
-  // A mistake on an earlier line is the one to report.
-  _ = parse_text(contents.utf8_lossy()) catch e {
-    if e.line <= index { fail e }
+  // A mistake on an earlier line is the one to report. So is a stray break earlier on this one,
+  // since an editor may show these bytes on a later line.
+  _ = parse_text(start) catch e {
+    if e.mistake is :stray_break(_) or (e.line < line and e.mistake is not :no_modules) { fail e }
   }
 
-  fail InvalidFile { line: index + 1, mistake: :not_utf8 }
+  fail InvalidFile { line, mistake: :not_utf8 }
 }

@@ -192,7 +192,8 @@ test "a short line of quotes, commas and invisible characters is blank or refuse
   }
 
   outcome = refusal("{header}\n{line}\n9,1e-10,1.5,0.3,400,0.5")
-  expect if line.is_blank() { outcome == "accepted" } else { outcome.starts_with("line 2: ") }
+  is_blank = line.is_blank() and not line.trim_suffix("\r").has('\r')
+  expect if is_blank { outcome == "accepted" } else { outcome.starts_with("line 2: ") }
 }
 
 test "a row is counted or refused, whatever its first cell starts with" {
@@ -267,6 +268,17 @@ test "a note can't hide a row behind a lone CR" {
   row = "9,1e-10,1.5,0.3,400,0.5"
   expect refusal("{header}\n{row}\n# oak\r{row}\n") == "line 3: a CR isn't followed by an LF"
   expect refusal("# roof\r{header}\r{row}\r") == "line 1: a CR isn't followed by an LF"
+}
+
+test "a stray break is refused anywhere in the header, a note, a row or a blank line" {
+  var lines: List<Text> = ["# roof", " ", "name,{header}", "\"a b\",9,1,1,1,1,1", "# oak", " "]
+  index = each(0..lines.size)
+  stray = each(Ending.all)
+  if stray is :lf | :cr_lf { return }
+
+  lines[index].insert(each(0..=lines[index].size), stray.text)
+  expect parse(lines.join("\r\n")) fails InvalidFile { mistake: :stray_break(_), .. }
+  expect refusal(lines.join("\r\n")).starts_with("line {index + 1}: ")
 }
 
 test "a note has to be UTF-8, and counts in the line of bytes that aren't" {
