@@ -379,6 +379,89 @@ test "a window that's narrower than one step is found" with scenarios {
     """
 }
 
+// With no shunts and no bypass diodes, its voltage falls by over 800 V just above 5 A.
+const steep_roof = "{named_header}\n"
+  + "sun,9,1e-10,1.5,0.3,1e18,1000\n".repeat(4)
+  + "shade,5,1e-10,1.5,0.3,1e18,1000\n"
+
+test "a maximum voltage between two neighboring currents gets its true power" with scenarios {
+  stdout = """
+    Within the limits: 500 W at 5 A and 100 V
+    Held by: maximum voltage
+    Cost of the limits: 337.385 W (40.2903%)
+    Bypassed modules: none
+    Open-circuit voltage: 188.291 V
+    Allowed currents: 5 to 9 A
+    Certified: no scanned point within the limits beats this one.
+    A missed peak within them could beat it by at most about 0.04 W.
+
+    Highest power point: 837.385 W at 4.95187 A and 169.105 V
+
+    Every peak in the scan:
+    peak  scanned W  refined W  current A  voltage V
+       1    837.385    837.385    4.95187    169.105  highest
+
+    Modules at the highest power point:
+    module  name   voltage V  found by
+         1  sun      35.1506  bracket [35.150596003734535, 35.15059600373454]
+         2  sun      35.1506  bracket [35.150596003734535, 35.15059600373454]
+         3  sun      35.1506  bracket [35.150596003734535, 35.15059600373454]
+         4  sun      35.1506  bracket [35.150596003734535, 35.15059600373454]
+         5  shade    28.5023  bracket [28.50234901088382, 28.502349010883822]
+
+    Certified: none of the 10,001 scanned points beats the answer.
+    The highest of them has 837.385 W at 4.9518 A.
+    Resolution: steps of 0.0009 A, from 0 to 9 A.
+    That is the limit of this claim: a peak between scanned points can be missed.
+    Such a peak could beat the answer by at most about 0.152188 W.
+
+    """
+  expect run_on(steep_roof, "--max-voltage 100 in.csv") == CommandResult { stdout }
+}
+
+test "so does one module, however large its shunt" with scenarios {
+  file = "{named_header}\nm,9,1e-20,1.5,0.3,{each("1e12", "1e15", "1e18")},0.5\n"
+  expect run_on(file, "--max-voltage 12 in.csv").stdout
+    .starts_with("Within the limits: 108 W at 9 A and 12 V\nHeld by: maximum voltage\n")
+}
+
+test "a window that the voltage falls through has its best point at the maximum" with scenarios {
+  expect run_on(steep_roof, "--min-voltage 60 --max-voltage 100 in.csv").stdout
+    .starts_with("Within the limits: 500 W at 5 A and 100 V\nHeld by: maximum voltage\n")
+
+  file = "{named_header}\nsun,9,1e-20,1.5,0.3,1e18,0.5\nchimney,2.5,1e-20,1.5,0.3,1e18,0.5\n"
+  stdout = """
+    Within the limits: 108 W at 9 A and 12 V
+    Held by: maximum voltage
+    Cost of the limits: 451.046 W (80.6814%)
+    Bypassed modules: 2
+    Open-circuit voltage: 142.825 V
+    Allowed currents: 9 to 9 A
+    Certified: no scanned point within the limits beats this one.
+    A missed peak within them could beat it by at most about 0 W.
+
+    Highest power point: 559.046 W at 8.78403 A and 63.6434 V
+
+    Every peak in the scan:
+    peak  scanned W  refined W  current A  voltage V
+       1    331.551    331.551    2.47193    134.127
+       2    559.046    559.046    8.78403    63.6434  highest
+
+    Modules at the highest power point:
+    module  name     voltage V  found by
+         1  sun        64.1434  bracket [64.14343176286667, 64.14343176286668]
+         2  chimney       -0.5  bypass diode
+
+    Certified: none of the 10,001 scanned points beats the answer.
+    The highest of them has 559.046 W at 8.784 A.
+    Resolution: steps of 0.0009 A, from 0 to 9 A.
+    That is the limit of this claim: a peak between scanned points can be missed.
+    Such a peak could beat the answer by at most about 0.0572792 W.
+
+    """
+  expect run_on(file, "--min-voltage 5 --max-voltage 12 in.csv") == CommandResult { stdout }
+}
+
 test "a minimum voltage of 0 is a limit too" with scenarios {
   expect block_for_roof("--min-voltage 0", steps: 10).contains("Cost of the limits: 0 W (0%)")
 }
