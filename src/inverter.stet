@@ -32,6 +32,13 @@ pub spec fn is_allowed_point(modules: [Module], limits: Limits, point: Point) ->
   series.is_on_curve(modules, point) and is_allowed(modules, limits, point.current)
 }
 
+// The string passes through the maximum voltage at this current, and meets the other limits there.
+pub spec fn passes_maximum(modules: [Module], limits: Limits, current: F64) -> Bool {
+  limits.max_voltage is some(highest)
+    and series.reaches(modules, highest, current)
+    and limits.are_met(current, highest)
+}
+
 // A point exactly on a limit is within it.
 pub fn Limits.allow(self, point: Point) -> Bool {
   claim if not point.current.is_nan() and not point.voltage.is_nan() {

@@ -127,6 +127,17 @@ pub fn solve(modules: [Module], unlimited: Solution, limits: Limits) -> Outcome?
     }
   }
 
+  // If the string passes through the maximum voltage, the answer has at least that point's power.
+  claim if succeeds
+      and series.voltage_never_rises(modules)
+      and limits.max_voltage is some(highest) {
+    every current: F64 {
+      if inverter.passes_maximum(modules, limits, current) {
+        result is some(outcome) and outcome.best.power >= current * highest
+      }
+    }
+  }
+
   // A missing bracket or an overflow at any current that's tried leaves no answer.
   claim if succeeds { series.point_at never failed }
 

@@ -80,6 +80,63 @@ test "no allowed point beats the best" (samples: [Sample; 3], sample: SampleLimi
   }
 }
 
+type Exponent = Int where 0 <= it <= 4
+
+// Its voltage can drop a long way between two neighboring currents.
+data SteepSample { sample: Sample, saturation: Exponent, shunt: Exponent, drop: Exponent }
+
+fn SteepSample.module(self) -> Module {
+  plain = @sample.module()
+  Module {
+    ..plain,
+    saturation_current: plain.saturation_current * 1e-4.powi(@saturation),
+    shunt_resistance: plain.shunt_resistance * 1e6.powi(@shunt),
+    bypass_drop: plain.bypass_drop * 1e5.powi(@drop),
+  }
+}
+
+// Follows the curve by its voltage, which no cliff can skip. Returns the currents on either side.
+fn currents_at(modules: [Module], voltage: F64) -> (F64, F64) {
+  var low = 0.0, high: F64 = series.largest_current(modules)
+  while low.nextafter(high) < high {
+    middle = (low + high) / 2.0
+    if series.point_at(modules, middle).voltage > voltage { low = middle } else { high = middle }
+  }
+
+  (low, high)
+}
+
+type Percent = Int where 1 <= it <= 99
+
+data SteepCase { samples: [SteepSample; 3], highest: Percent, lowest: Percent?, largest: u8? }
+
+test "the answer and its bound cover each voltage in the window" (case: SteepCase) {
+  modules = case.samples.map(sample => sample.module())
+  highest = series.point_at(modules, 0.0).voltage * F64(case.highest) / 100.0
+  if highest == 0.0 { return }  // The command line refuses this.
+
+  lowest = highest * F64(case.lowest else 0) / 100.0
+  var limits = Limits { max_voltage: highest }
+  if case.lowest is not none { limits.min_voltage = lowest }
+  if case.largest is some(size) { limits.max_current = (F64(size) + 1.0) / 20.0 }
+
+  found = solve(modules, search.solve(modules, 7), limits)
+  (_, current) = currents_at(modules, highest)
+  largest = limits.max_current else F64.infinity()
+  expect (found is none) == (current > largest)
+
+  outcome = found else return
+  expect limits.allow(outcome.best) and outcome.best.power >= current * highest
+  if outcome.best.current == current { expect outcome.held_by == :max_voltage }
+  for fraction in [0.0, 0.5, 0.99] {
+    voltage = lowest + (highest - lowest) * fraction
+    (low, high) = currents_at(modules, voltage)
+    if high <= largest {
+      expect low * voltage <= scan.power_ceiling(outcome.scanned.points)
+    }
+  }
+}
+
 test "the best point is held by the limit that it sits on" {
   expect on_line(10, Limits { min_voltage: 30.0, max_voltage: 35.0 }).held_by == :min_voltage
   expect on_line(10, Limits { min_voltage: 1.0, max_voltage: 5.0 }).held_by == :max_voltage

@@ -32,6 +32,19 @@ pub spec fn voltage_never_rises(modules: [Module]) -> Bool {
   }
 }
 
+// The neighboring float.
+pub fn current_below(current: diode.Positive) -> F64 {
+  F64.from_ordered_bits(current.ordered_bits() - 1)
+}
+
+// The curve is continuous, so it has this voltage somewhere after the neighboring current below,
+// and no later than this one.
+pub spec fn reaches(modules: [Module], voltage: F64, current: F64) -> Bool {
+  0.0 < current <= largest_current(modules)
+    and total_voltage(modules, current) <= voltage
+    and voltage < total_voltage(modules, current_below(current))
+}
+
 pub spec fn has_every_voltage(modules: [Module], current: F64) -> Bool {
   every module in modules { module.state_at(current) is not none }
 }
