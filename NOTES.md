@@ -10,12 +10,13 @@ None.
 4. Every peak of the scan is refined and compared, so a lesser peak never wins.
 5. No scanned point beats the answer, and the report gives the resolution that was really scanned.
 6. A mistake in my file is refused, with its line. No module is skipped, and no value is guessed.
-7. The point within the limits is on my string's curve and, before rounding for display, breaks none of my limits.
+7. The point within the limits is on my string's curve and, before rounding for display, breaks none of my limits. Where the voltage falls through my maximum between two neighboring currents, the point at exactly that voltage and the higher current counts as on the curve.
 8. No scanned point or refined peak within the limits beats it, and nor does either end of the allowed currents.
-9. I'm only told that no point is within the limits when no current that can be computed meets them.
+9. I'm only told that no point is within the limits when neither that point nor any current that can be computed meets them.
 10. A note has no effect on any figure in my report.
 11. A mistake is reported on the line where my editor shows it. Every line counts, notes and blank lines too.
 12. Every line below the header that could be a module's row is either counted or refused.
+13. If my string passes through my maximum voltage within my other limits, I get an answer with at least that point's power.
 
 ## Other rules
 - Of peaks with exactly equal power, the one at the lowest current wins. That also settles a tie between a peak of the whole scan and one of the scan within the limits.
@@ -30,5 +31,5 @@ None.
 - The file has to be UTF-8, and that includes its notes.
 - A file with no modules is refused, and only a file's first mistake is reported.
 - Only the command line's first mistake is reported. A minimum voltage that isn't below the maximum names both options.
-- A point is held by a limit if only rounding noise separates it from that limit. It's held by the limit that ends the allowed currents even where the curve is so steep that no current gives exactly that voltage.
+- A point is held by a limit if only rounding noise separates it from that limit. It's held by the limit that ends the allowed currents even where the curve is so steep that no current gives exactly that voltage. The point between two currents at exactly the maximum voltage is held by that limit, however near the minimum is.
 - A dark string sits at 0 V, so `--min-voltage 0` holds it, and any higher minimum leaves no point.

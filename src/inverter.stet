@@ -1,7 +1,7 @@
 // An inverter's limits, and the stretch of the string's curve that they allow.
 import ./diode { Module, NonNegative, Positive }
 import ./scan
-import ./series { Point }
+import ./series { Point, SolveError }
 
 pub data Limits {
   min_voltage: NonNegative? = none,
@@ -39,6 +39,28 @@ pub spec fn passes_maximum(modules: [Module], limits: Limits, current: F64) -> B
     and limits.are_met(current, highest)
 }
 
+// The crossing is the point at exactly the maximum voltage, if the voltage falls through that
+// between two neighboring currents. It has the higher of the two.
+pub spec fn is_allowed_crossing(modules: [Module], limits: Limits, point: Point) -> Bool {
+  point.is_finite()
+    and passes_maximum(modules, limits, point.current)
+    and limits.max_voltage == point.voltage
+    and point.power == point.current * point.voltage
+}
+
+pub spec fn is_within(modules: [Module], limits: Limits, point: Point) -> Bool {
+  is_allowed_point(modules, limits, point) or is_allowed_crossing(modules, limits, point)
+}
+
+// The failure really happens, at a current that the scan covers or at the crossing.
+pub spec fn is_real_failure(modules: [Module], limits: Limits, failure: SolveError) -> Bool {
+  scan.is_failure_in_range(modules, failure)
+    or (failure is :power_overflow(current)
+      and passes_maximum(modules, limits, current)
+      and limits.max_voltage is some(highest)
+      and not (current * highest).is_finite())
+}
+
 // A point exactly on a limit is within it.
 pub fn Limits.allow(self, point: Point) -> Bool {
   claim if not point.current.is_nan() and not point.voltage.is_nan() {
@@ -57,7 +79,9 @@ pub fn Limits.top_current(self, modules: [Module]) -> NonNegative {
 }
 
 // The points at the lowest and the highest allowed current.
-pub data Stretch { first: Point, last: Point }
+pub data Stretch { first: Point, last: Point, starts_at_crossing: Bool }
+
+pub fn Stretch.is_crossing(self, point: Point) -> Bool { @starts_at_crossing and point == @first }
 
 spec fn is_between(one: Point, other: Point, current: F64) -> Bool {
   one.current <= current <= other.current or other.current <= current <= one.current
@@ -132,9 +156,34 @@ fn furthest_allowed(modules: [Module], limits: Limits, start: Point, goal: Point
   }
 }
 
+// Returns the crossing, if it's just before this point and meets the other limits.
+fn crossing_before(modules: [Module], limits: Limits, point: Point) -> Point? {
+  proved require series.is_on_curve(modules, point)
+  proved require 0.0 <= point.current <= series.largest_current(modules)
+  claim if succeeds and result is some(crossing) {
+    is_allowed_crossing(modules, limits, crossing) and identical(crossing.current, point.current)
+  }
+
+  claim if succeeds and result is none and passes_maximum(modules, limits, point.current) {
+    limits.max_voltage == point.voltage
+  }
+
+  claim if fails failure { is_real_failure(modules, limits, failure) }
+
+  highest = try limits.max_voltage
+  if point.current == 0.0 { return none }
+  previous = series.point_at(modules, series.current_below(point.current))
+  if not (point.voltage < highest < previous.voltage) { return none }
+
+  crossing = Point { current: point.current, voltage: highest, power: point.current * highest }
+  if not limits.allow(crossing) { return none }
+  if not crossing.power.is_finite() { fail SolveError.power_overflow(point.current) }
+  crossing
+}
+
 pub spec fn Stretch.has_allowed_ends(self, modules: [Module], limits: Limits) -> Bool {
-  is_allowed_point(modules, limits, @first)
-    and is_allowed_point(modules, limits, @last)
+  is_within(modules, limits, @first)
+    and is_within(modules, limits, @last)
     and @first.current <= @last.current
 }
 
@@ -152,17 +201,36 @@ pub fn allowed_stretch(modules: [Module], limits: Limits) -> Stretch? {
     }
   }
 
-  claim if fails failure { scan.is_failure_in_range(modules, failure) }
+  // Nor is the point at the maximum voltage.
+  claim if succeeds
+      and series.voltage_never_rises(modules)
+      and limits.max_voltage is some(highest) {
+    every current: F64 {
+      if passes_maximum(modules, limits, current) {
+        result is some(stretch) and stretch.first.power == current * highest
+      }
+    }
+  }
+
+  claim if succeeds { series.point_at never failed }
+  claim if fails failure { is_real_failure(modules, limits, failure) }
 
   open_circuit = series.point_at(modules, 0.0)
   top = series.point_at(modules, limits.top_current(modules))
 
   max_voltage_alone = Limits { max_voltage: limits.max_voltage }
   if not max_voltage_alone.allow(top) { return none }
-  first = furthest_allowed(modules, max_voltage_alone, top, open_circuit)
+  start = furthest_allowed(modules, max_voltage_alone, top, open_circuit)
+  crossing = crossing_before(modules, limits, start)
 
-  if not limits.allow(first) { return none }
-  Stretch { first, last: furthest_allowed(modules, limits, first, top) }
+  // If the voltage falls through the whole window, only the crossing is allowed.
+  last = if limits.allow(start) {
+    furthest_allowed(modules, limits, start, top)
+  } else {
+    try crossing
+  }
+
+  Stretch { first: crossing else start, last, starts_at_crossing: crossing is not none }
 }
 
 // How far rounding alone can take a point from where it belongs.
@@ -195,6 +263,8 @@ fn Noise.covers(self, point: Point, other: Point) -> Bool {
 
 // Returns the first limit that the point sits on, or that only rounding noise has moved it off.
 pub fn Limits.holder_of(self, point: Point, modules: [Module], stretch: Stretch) -> Limit? {
+  if stretch.is_crossing(point) { return :max_voltage }
+
   noise = noise_at(modules, point.current)
   places = [point, stretch.first, stretch.last].filter(place => noise.covers(point, place))
 

@@ -37,11 +37,28 @@ test "limits that miss the curve allow no current" {
   expect allowed_stretch([panel(0.0)], Limits { min_voltage: 1.0 }) is none
 }
 
-test "a window that the voltage jumps over between two floats allows no current" {
+test "a window that the voltage jumps over between two floats allows just the crossing" {
   cliff = [Module { ..panel(9.0), saturation_current: 1e-20, shunt_resistance: 1e300 }]
   expect series.point_at(cliff, 9.0.nextafter(0.0)).voltage > 10.0
   expect series.point_at(cliff, 9.0).voltage < 5.0
-  expect allowed_stretch(cliff, Limits { min_voltage: 5.0, max_voltage: 10.0 }) is none
+
+  window = Limits { min_voltage: 5.0, max_voltage: 10.0 }
+  crossing = Point { current: 9.0, voltage: 10.0, power: 90.0 }
+  stretch = Stretch { first: crossing, last: crossing, starts_at_crossing: true }
+  expect allowed_stretch(cliff, window) == stretch
+  expect allowed_stretch(cliff, Limits { ..window, max_current: 9.0 }) == stretch
+  expect allowed_stretch(cliff, Limits { ..window, max_current: 9.0.nextafter(0.0) }) is none
+}
+
+// The power at the top of this cliff only just fits in a float.
+test "a power that only overflows at the crossing stops the search" {
+  light = 4.191010724569803e180
+  scale = 1.1292517394856235e125
+  cliff = [Module { ..linear(light, 1e300), saturation_current: 1.0, voltage_scale: scale }]
+  top = series.point_at(cliff, light.nextafter(0.0))
+  limits = Limits { max_voltage: top.voltage.nextafter(0.0) }
+  foot = series.point_at(cliff, light)
+  expect crossing_before(cliff, limits, foot) fails SolveError.power_overflow(_)
 }
 
 test "a missing bracket on the way to an end stops the search" {

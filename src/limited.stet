@@ -22,6 +22,18 @@ pub spec fn is_scan_within(stretch: Stretch, whole_scan: [Point], points: [Point
     )
 }
 
+// Its points are in order along the curve, which includes the crossing, and its peaks refine them.
+pub spec fn is_solution_within(modules: [Module], limits: Limits, solution: Solution) -> Bool {
+  scan.is_in_order(solution.points)
+    and (every point in solution.points { is_on_scanned_curve(modules, limits, point) })
+    and every peak in solution.peaks { search.is_refinement(modules, solution.points, peak) }
+}
+
+pub spec fn is_on_scanned_curve(modules: [Module], limits: Limits, point: Point) -> Bool {
+  (series.is_on_curve(modules, point) or inverter.is_allowed_crossing(modules, limits, point))
+    and 0.0 <= point.current <= series.largest_current(modules)
+}
+
 // The stretch's two ends, and the points of the whole scan that are between them.
 fn scan_within(stretch: Stretch, whole_scan: [Point]) -> List<Point> {
   proved require stretch.first.current <= stretch.last.current and scan.is_in_order(whole_scan)
@@ -58,12 +70,10 @@ spec fn is_in(solution: Solution, wanted: Point) -> Bool {
     or any peak in solution.peaks { identical(peak.refined, wanted) }
 }
 
-proof fn is_on_scanned_curve(modules: [Module], solution: Solution, point: Point) {
-  require search.is_solution_of(modules, solution)
+proof fn stays_on_curve(modules: [Module], limits: Limits, solution: Solution, point: Point) {
+  require is_solution_within(modules, limits, solution)
 
-  claim if is_in(solution, point) {
-    series.is_on_curve(modules, point) and 0.0 <= point.current <= series.largest_current(modules)
-  }
+  claim if is_in(solution, point) { is_on_scanned_curve(modules, limits, point) }
 }
 
 // Returns the best of `start` and of the solution's allowed points. Even points inside the stretch
@@ -100,7 +110,7 @@ pub fn solve(modules: [Module], unlimited: Solution, limits: Limits) -> Outcome?
 
   // The point is on the curve, and breaks no limit.
   claim if succeeds and result is some(outcome) {
-    inverter.is_allowed_point(modules, limits, outcome.best)
+    inverter.is_within(modules, limits, outcome.best)
   }
 
   // No point or peak of either scan that's within the limits beats it, and nor does either end.
@@ -114,7 +124,7 @@ pub fn solve(modules: [Module], unlimited: Solution, limits: Limits) -> Outcome?
   claim if succeeds and result is some(outcome) {
     outcome.stretch.has_allowed_ends(modules, limits)
       and is_scan_within(outcome.stretch, unlimited.points, outcome.scanned.points)
-      and search.is_solution_of(modules, outcome.scanned)
+      and is_solution_within(modules, limits, outcome.scanned)
   }
 
   // If any current is allowed, there's a point, and that current is in the stretch.
@@ -142,7 +152,7 @@ pub fn solve(modules: [Module], unlimited: Solution, limits: Limits) -> Outcome?
   claim if succeeds { series.point_at never failed }
 
   // Nothing else does.
-  claim if fails failure { scan.is_failure_in_range(modules, failure) }
+  claim if fails failure { inverter.is_real_failure(modules, limits, failure) }
   claim never panics
   claim terminates
 
@@ -151,9 +161,9 @@ pub fn solve(modules: [Module], unlimited: Solution, limits: Limits) -> Outcome?
 
   // The unlimited peaks compete too, so limits that the unlimited answer meets cost nothing.
   best = best_allowed(limits, best_allowed(limits, stretch.first, scanned), unlimited)
-  prove inverter.is_allowed_point(modules, limits, best) by {
-    is_on_scanned_curve(modules, scanned, best)
-    is_on_scanned_curve(modules, unlimited, best)
+  prove inverter.is_within(modules, limits, best) by {
+    stays_on_curve(modules, limits, scanned, best)
+    stays_on_curve(modules, limits, unlimited, best)
   }
 
   Outcome { stretch, scanned, best, held_by: limits.holder_of(best, modules, stretch) }

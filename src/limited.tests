@@ -68,7 +68,16 @@ test "no allowed point beats the best" (samples: [Sample; 3], sample: SampleLimi
   }
 
   best = outcome.best
-  expect limits.allow(best) and best == series.point_at(modules, best.current)
+  computed = series.point_at(modules, best.current)
+  expect limits.allow(best)
+  if outcome.stretch.is_crossing(best) {
+    previous = series.point_at(modules, best.current.nextafter(0.0))
+    expect computed.voltage < best.voltage < previous.voltage
+    expect limits.max_voltage == best.voltage and best.power == best.current * best.voltage
+  } else {
+    expect best == computed
+  }
+
   expect best.power >= max(outcome.stretch.first.power, outcome.stretch.last.power)
   if limits.allow(unlimited.answer()) { expect best.power >= unlimited.answer().power }
   expect finer.all(point => point.power <= scan.power_ceiling(outcome.scanned.points))
@@ -178,7 +187,8 @@ test "a limit doesn't hold a distant peak that has the same power" {
 test "a voltage limit holds a point on a cliff, where no current gives that voltage" {
   cliff = [Module { ..panel(9.0), saturation_current: 1e-16, shunt_resistance: 1e300 }]
   outcome = outcome_of(cliff, 10, Limits { min_voltage: 1.0, max_voltage: 3.0 })
-  expect outcome.best.voltage < 2.999 and outcome.held_by == :max_voltage
+  expect series.point_at(cliff, outcome.best.current).voltage < 2.999
+  expect outcome.best.voltage == 3.0 and outcome.held_by == :max_voltage
 }
 
 test "rounding noise doesn't move a point off its limit" {
@@ -209,7 +219,12 @@ test "nor does the larger noise of voltages that nearly cancel" {
   lit = Sample { light: 4, saturation: 2, scale: 0, series: 0, shunt: 2, drop: 0 }
   modules = [lit, Sample { ..dark, drop: 2 }, dark].map(sample => sample.module())
   limits = SampleLimits { min_voltage: none, window: 0, max_current: none }.limits(modules)
-  outcome = outcome_of(modules, 7, limits)
+  at_crossing = outcome_of(modules, 7, limits)
+  expect at_crossing.held_by == :max_voltage
+
+  // Noise can't beat that crossing, but can beat the computed point just after it.
+  voltage = series.point_at(modules, at_crossing.best.current).voltage
+  outcome = outcome_of(modules, 7, Limits { max_voltage: voltage })
   expect outcome.best != outcome.stretch.first and outcome.held_by == :max_voltage
 }
 

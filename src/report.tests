@@ -170,6 +170,29 @@ test "the bypassed modules are those at the point within the limits" {
   expect block_of(modules, 100, Limits { max_current: 0.9 })[3] == "Bypassed modules: none"
 }
 
+// V = 10 - I once the last two are bypassed. At 6 A, the second drops from about 15 V to 0.
+test "a module is bypassed at the crossing only if it's bypassed at both currents" {
+  cliff = diode.Module { ..panel(6.0), saturation_current: 1e-20, shunt_resistance: 1e18 }
+  modules = [linear(10.0, 1.0), diode.Module { ..cliff, bypass_drop: 0.0 }, linear(1.0, 1.0)]
+  crossing = block_of(modules, 10, Limits { max_voltage: 5.0 })
+  expect crossing[0] == "Within the limits: 30 W at 6 A and 5 V"
+  expect crossing[3] == "Bypassed modules: 3"
+
+  // This voltage is the higher current's own, so the point isn't between the two.
+  foot = block_of(modules, 10, Limits { max_voltage: 4.0 })
+  expect foot[0] == "Within the limits: 24 W at 6 A and 4 V"
+  expect foot[3] == "Bypassed modules: 2, 3"
+}
+
+// From 2 A, V = 10 - I. The crossing has 24 W, and the scan's ceiling is 3 A x 12 V.
+test "a crossing that loses to a peak still counts in the bound" {
+  cliff = diode.Module { ..linear(2.0, 1e18), saturation_current: 1e-20, voltage_scale: 1.5 }
+  block = block_of([linear(10.0, 1.0), cliff], 10, Limits { max_voltage: 12.0 })
+  expect block[0] == "Within the limits: 25 W at 5 A and 5 V" and block[1] == "Held by: none"
+  expect block[3] == "Bypassed modules: 2" and block[5] == "Allowed currents: 2 to 10 A"
+  expect block[7].ends_with("at most about 11 W.")
+}
+
 test "limits cost a dark string nothing" {
   block = block_of([panel(0.0)], 10, Limits { max_current: 1.0 })
   expect block[0] == "Within the limits: 0 W at 0 A and 0 V" and block[1] == "Held by: none"

@@ -69,10 +69,11 @@ pub spec fn is_between_neighbors(points: [Point], index: Size, current: F64) -> 
 // A golden-section search between the peak's neighbors, until the floats run out. It needs no
 // slope, which jumps where a bypass diode turns on, and it only ever moves to a higher point.
 fn refine(modules: [Module], points: [Point], index: Size) -> Point {
-  proved require index < points.size and series.is_on_curve(modules, points[index])
+  proved require index < points.size and points[index].is_finite()
   proved require scan.is_in_order(points)
   claim if succeeds {
-    series.is_on_curve(modules, result) and result.power >= points[index].power
+    (identical(result, points[index]) or series.is_on_curve(modules, result))
+      and result.power >= points[index].power
   }
 
   claim if succeeds { is_between_neighbors(points, index, result.current) }
@@ -112,13 +113,14 @@ fn refine(modules: [Module], points: [Point], index: Size) -> Point {
 
 pub spec fn is_refinement(modules: [Module], points: [Point], peak: Peak) -> Bool {
   peak.scan_index < points.size
-    and series.is_on_curve(modules, peak.refined)
+    and (identical(peak.refined, points[peak.scan_index])
+      or series.is_on_curve(modules, peak.refined))
     and peak.refined.power >= points[peak.scan_index].power
     and is_between_neighbors(points, peak.scan_index, peak.refined.current)
 }
 
 fn refine_peaks(modules: [Module], points: [Point]) -> List<Peak> {
-  proved require every point in points { series.is_on_curve(modules, point) }
+  proved require every point in points { point.is_finite() }
   proved require scan.is_in_order(points)
   claim if succeeds {
     every peak in result {
@@ -162,12 +164,13 @@ fn refine_peaks(modules: [Module], points: [Point]) -> List<Peak> {
 // Refines every peak that the points reveal, and picks the highest.
 pub fn compare_peaks(modules: [Module], take points: List<Point>) -> Solution {
   proved require points.size > 0 and scan.is_in_order(points)
-  proved require every point in points { series.is_on_curve(modules, point) }
+  proved require every point in points { point.is_finite() }
   claim if succeeds {
     identical(result.points, points)
       and every peak in result.peaks { is_refinement(modules, result.points, peak) }
   }
 
+  claim if succeeds { series.point_at never failed }
   claim if fails failure {
     series.is_real_failure(modules, failure)
       and points[0].current <= failure.current()
