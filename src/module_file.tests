@@ -291,9 +291,10 @@ test "a note has to be UTF-8, and counts in the line of bytes that aren't" {
 
 data Note { is_indented: Bool, words: Text }
 
-// It has at most five pieces, so it can't be a row.
+// It's one line, and has at most five pieces, so it can't be a row.
 fn Note.line(self) -> Text {
-  words = @words.replace("\n", "").replace("\r", "")
+  var words = copy @words
+  for ending in Ending.all { words = words.replace(ending.text, "") }
   "{if @is_indented { " \t" } else { "" }}#{words.split(',').list().first_items(5).join(",")}\n"
 }
 
