@@ -162,6 +162,16 @@ def check_limits(modules, limits):
     return holder
 
 
+def check_cliff(modules, highest):
+    """With no shunts, the voltage can fall far past the maximum from one float to the next."""
+    first = last_current(lambda current: voltage(modules, current) > highest, 9.0)
+    beyond = best_current(modules, first * (1 + 1e-12))
+    expected = max(first * highest, power(modules, beyond))
+
+    watts, _, _ = run(modules, f"--max-voltage={highest}")
+    assert shows(watts, expected), (modules, highest, watts, expected)
+
+
 def random_limits(rng, modules):
     open_circuit = voltage(modules, 0.0)
     lowest = open_circuit * rng.uniform(0, 1.05)
@@ -182,3 +192,9 @@ for size in [*range(1, 9)] * 6 + [30]:
     modules = [random_module(rng) for _ in range(size)]
     holders.add(check_limits(modules, random_limits(rng, modules)))
 assert holders == {"minimum voltage", "maximum voltage", "maximum current", "none", None}, holders
+
+for size in [*range(1, 7)] * 4:
+    changes = dict(shunt_resistance=1e18, bypass_drop=rng.choice([0.5, 1000.0]))
+    changes["saturation_current"] = rng.choice([1e-10, 1e-20])
+    modules = [random_module(rng)._replace(**changes) for _ in range(size)]
+    check_cliff(modules, voltage(modules, 0.0) * rng.uniform(0.01, 0.7))
