@@ -163,7 +163,6 @@ pub fn solve(modules: [Module], unlimited: Solution, limits: Limits) -> Outcome?
   best = best_allowed(limits, best_allowed(limits, stretch.first, scanned), unlimited)
   prove inverter.is_within(modules, limits, best) by {
     stays_on_curve(modules, limits, scanned, best)
-    stays_on_curve(modules, limits, unlimited, best)
   }
 
   Outcome { stretch, scanned, best, held_by: limits.holder_of(best, modules, stretch) }

@@ -21,7 +21,6 @@ pub fn scan(modules: [Module], steps: Steps) -> List<Point> {
     points.push(series.point_at(modules, largest * (F64(index) / F64(steps))))
   }
 
-  proof currents_rise(largest, steps, 0, steps)
   proof scan_is_in_order(modules, steps, points)
   points
 }
