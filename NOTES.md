@@ -1,22 +1,14 @@
 # Notes
 
-## Open questions
-None.
-
 ## Rules that must always hold
 1. A module's voltage is a root of its single-diode equation, from inside a bracket that was shown to contain it, unless its bypass diode conducts. If no bracket is found, I'm told so, and get no answer.
 2. No module's voltage is ever below minus its bypass drop.
-3. Every point that I'm shown is on my string's curve: the modules share one current, their voltages add, and power is current times voltage.
-4. Every peak of the scan is refined and compared, so a lesser peak never wins.
-5. No scanned point beats the answer, and the report gives the resolution that was really scanned.
-6. A mistake in my file is refused, with its line. No module is skipped, and no value is guessed.
-7. The point within the limits is on my string's curve and, before rounding for display, breaks none of my limits. Where the voltage falls through my maximum between two neighboring currents, the point at exactly that voltage and the higher current counts as on the curve.
-8. No scanned point or refined peak within the limits beats it, and nor does either end of the allowed currents.
-9. I'm only told that no point is within the limits when neither that point nor any current that can be computed meets them.
-10. A note has no effect on any figure in my report.
-11. A mistake is reported on the line where my editor shows it. Every line counts, notes and blank lines too.
-12. Every line below the header that could be a module's row is either counted or refused.
-13. If my string passes through my maximum voltage within my other limits, I get an answer with at least that point's power.
+3. Every point that I'm shown is on my string's curve: the modules share one current, their voltages add, and power is current times voltage. Where the voltage falls through my maximum between two neighboring currents, the point at exactly that voltage and the higher current counts as on the curve. That point is the crossing.
+4. Every peak of the scan is refined and compared, so a lesser peak never wins and no scanned point beats the answer. The report gives the resolution that was really scanned.
+5. Before rounding for display, the point within the limits breaks none of my limits. No scanned point or refined peak within them beats it, and nor does either end of the allowed currents.
+6. I'm only told that no point is within the limits when neither the crossing nor any current that can be computed meets them. If my string passes through my maximum voltage within my other limits, I get an answer with at least that point's power.
+7. A mistake in my file is refused, on the line where my editor shows it, counting notes and blank lines. No value is guessed and no module is skipped: every line below the header that could be a module's row is either counted or refused.
+8. A note has no effect on any figure in my report.
 
 ## Other rules
 - Of peaks with exactly equal power, the one at the lowest current wins. That also settles a tie between a peak of the whole scan and one of the scan within the limits.
