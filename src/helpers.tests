@@ -79,6 +79,10 @@ pub fn SampleLimits.limits(self, modules: [Module]) -> Limits {
 pub const header =
   "light_current,saturation_current,voltage_scale,series_resistance,shunt_resistance,bypass_drop"
 
+pub const named_header = "name,{header}"
+pub const after_light = "1e-10,1.5,0.3,400,0.5"  // a panel's values after its light current
+pub const sun = "sun,9,{after_light}"            // `panel(9.0)`, as a row below `named_header`
+
 pub fn file_of(modules: [Module]) -> Text {
   var text = "{header}\n"
   for module in modules {

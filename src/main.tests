@@ -1,9 +1,14 @@
 // These tests run the real main on a simulated machine.
 import tasks
 import server/scenarios { CommandResult, run_command }
-import ./helpers { file_of, header, linear, panel, unsolvable, unsolvable_when_refined }
+import ./helpers { after_light, file_of, header, linear, named_header, panel, sun }
 
 const roof: [u8] = embed "../examples/roof.csv"
+const golden_reports = embed "golden/"
+
+// The shaded rows of the example.
+const tree = "tree,7.5,1e-10,1.5,0.3,480,0.5"
+const chimney = "chimney,2.5,1e-10,1.5,0.3,1440,0.5"
 
 fn run_on(contents: [u8], arguments: Str = "in.csv") -> CommandResult {
   var outcome = CommandResult {}
@@ -15,9 +20,18 @@ fn run_on(contents: [u8], arguments: Str = "in.csv") -> CommandResult {
   outcome
 }
 
+// A run that succeeds, and prints exactly what's in golden/NAME.txt.
+fn golden_report(name: Str) -> CommandResult {
+  (_, contents) = golden_reports.first_where(((file, _)) => file == "{name}.txt")
+    else panic("golden/{name}.txt is missing")
+  CommandResult { stdout: contents.utf8() else panic("golden/{name}.txt isn't UTF-8") }
+}
+
 fn refusal(exit_code: u8, message: Str) -> CommandResult {
   CommandResult { exit_code, stderr: "shaded-string: {message}\n" }
 }
+
+// ---- The highest power point ----
 
 test "the example's middle peak wins" with scenarios {
   outcome = run_on(roof)
@@ -37,14 +51,16 @@ test "a wrong --steps is refused" with scenarios {
 }
 
 test "a missing bracket is reported, with no answer" with scenarios {
-  expect run_on(file_of([panel(9.0), unsolvable()]))
+  expect run_on(file_of([panel(9.0), helpers.unsolvable()]))
     == refusal(1, "module 2: no bracket was found for its voltage at 0 A")
 }
 
 test "a bracket that's only missing at a refined current is reported too" with scenarios {
-  expect run_on(file_of([panel(1.0), unsolvable_when_refined()]), "--steps 1 in.csv")
+  expect run_on(file_of([panel(1.0), helpers.unsolvable_when_refined()]), "--steps 1 in.csv")
     == refusal(1, "module 2: no bracket was found for its voltage at 0.381966 A")
 }
+
+// ---- The file ----
 
 test "a mistake in the file is reported" with scenarios {
   expect run_on("{header}\n9,1e-10,1.5,0.3,400,-0.5\n")
@@ -52,7 +68,7 @@ test "a mistake in the file is reported" with scenarios {
 }
 
 test "a name that was saved in Latin-1 is refused, with its line" with scenarios {
-  expect run_on(concat(["name,{header}\nS", [0xfc], "d,9,1e-10,1.5,0.3,400,0.5\n"]))
+  expect run_on(concat(["{named_header}\nS", [0xfc], "d,9,{after_light}\n"]))
     == refusal(2, "line 2: it isn't UTF-8 text")
 }
 
@@ -60,142 +76,51 @@ test "a missing file is reported" with scenarios {
   expect run_on(roof, "other.csv") == refusal(2, "\"other.csv\": no such file or folder")
 }
 
+// ---- Notes ----
+
 test "notes can stand above the header" with scenarios {
   file = """
     # 21 December, 3 pm
     # Datasheet values at 25 °C
-    name,{header}
-    sun,9,1e-10,1.5,0.3,400,0.5
-    tree,7.5,1e-10,1.5,0.3,480,0.5
-    chimney,2.5,1e-10,1.5,0.3,1440,0.5
+    {named_header}
+    {sun}
+    {tree}
+    {chimney}
 
     """
-  stdout = """
-    Highest power point: 452.799 W at 7.22721 A and 62.652 V
-
-    Every peak in the scan:
-    peak  scanned W  refined W  current A  voltage V
-       1     248.35     248.35    2.44317    101.651
-       2    452.799    452.799    7.22721     62.652  highest
-       3    252.319    252.319    8.45576    29.8399
-
-    Modules at the highest power point:
-    module  name     voltage V  found by
-         1  sun        33.1528  bracket [33.15280802660722, 33.152808026607225]
-         2  tree       29.9992  bracket [29.999169552826153, 29.999169552826157]
-         3  chimney       -0.5  bypass diode
-
-    Certified: none of the 10,001 scanned points beats the answer.
-    The highest of them has 452.799 W at 7.227 A.
-    Resolution: steps of 0.0009 A, from 0 to 9 A.
-    That is the limit of this claim: a peak between scanned points can be missed.
-    Such a peak could beat the answer by at most about 0.0563827 W.
-
-    """
-  expect run_on(file) == CommandResult { stdout }
+  expect run_on(file) == golden_report("notes_above_header")
 }
 
 test "notes between rows and at the end don't count in the modules' numbers" with scenarios {
-  file = "name,{header}\n#south side\nsun,9,1e-10,1.5,0.3,400,0.5\nsun,9,1e-10,1.5,0.3,400,0.5\n"
+  file = "{named_header}\n#south side\n{sun}\n{sun}\n"
     + "  # the oak is 12\" from the eave, and growing\n\n\t#\n"
-    + "tree,7.5,1e-10,1.5,0.3,480,0.5\n# checked on site"
-  stdout = """
-    Highest power point: 696.926 W at 7.29244 A and 95.5683 V
-
-    Every peak in the scan:
-    peak  scanned W  refined W  current A  voltage V
-       1    696.925    696.926    7.29244    95.5683  highest
-       2    517.326    517.329    8.46697    61.0997
-
-    Modules at the highest power point:
-    module  name  voltage V  found by
-         1  sun     33.0741  bracket [33.07412816287369, 33.0741281628737]
-         2  sun     33.0741  bracket [33.07412816287369, 33.0741281628737]
-         3  tree      29.42  bracket [29.4200482085489, 29.420048208548902]
-
-    Certified: none of the 101 scanned points beats the answer.
-    The highest of them has 696.925 W at 7.29 A.
-    Resolution: steps of 0.09 A, from 0 to 9 A.
-    That is the limit of this claim: a peak between scanned points can be missed.
-    Such a peak could beat the answer by at most about 8.6024 W.
-
-    """
-  expect run_on(file, "--steps 100 in.csv") == CommandResult { stdout }
+    + "{tree}\n# checked on site"
+  expect run_on(file, "--steps 100 in.csv") == golden_report("notes_between_rows")
 }
 
 test "a note can follow a byte-order mark, in a run with limits" with scenarios {
-  file = "\u{feff}# Saved from a spreadsheet\r\nname,{header}\r\nsun,9,1e-10,1.5,0.3,400,0.5\r\n"
-    + "sun,9,1e-10,1.5,0.3,400,0.5\r\n# \"worst hour\r\nchimney,2.5,1e-10,1.5,0.3,1440,0.5\r\n"
-  stdout = """
-    Within the limits: 332.653 W at 4.75218 A and 70 V
-    Held by: minimum voltage
-    Cost of the limits: 184.677 W (35.6981%)
-    Bypassed modules: 3
-    Open-circuit voltage: 111.536 V
-    Allowed currents: 0 to 4.75218 A
-    Certified: no scanned point within the limits beats this one.
-    A missed peak within them could beat it by at most about 0.00112286 W.
-
-    Highest power point: 517.329 W at 8.46697 A and 61.0997 V
-
-    Every peak in the scan:
-    peak  scanned W  refined W  current A  voltage V
-       1    249.306    249.306    2.44338    102.033
-       2    517.329    517.329    8.46697    61.0997  highest
-
-    Modules at the highest power point:
-    module  name     voltage V  found by
-         1  sun        30.7999  bracket [30.799855291100783, 30.799855291100787]
-         2  sun        30.7999  bracket [30.799855291100783, 30.799855291100787]
-         3  chimney       -0.5  bypass diode
-
-    Certified: none of the 10,001 scanned points beats the answer.
-    The highest of them has 517.329 W at 8.4672 A.
-    Resolution: steps of 0.0009 A, from 0 to 9 A.
-    That is the limit of this claim: a peak between scanned points can be missed.
-    Such a peak could beat the answer by at most about 0.0549846 W.
-
-    """
-  expect run_on(file, "--min-voltage 70 in.csv") == CommandResult { stdout }
+  file = "\u{feff}# Saved from a spreadsheet\r\n{named_header}\r\n{sun}\r\n"
+    + "{sun}\r\n# \"worst hour\r\n{chimney}\r\n"
+  expect run_on(file, "--min-voltage 70 in.csv") == golden_report("note_after_byte_order_mark")
 }
 
 test "a name can have a #" with scenarios {
   file = """
-    name,{header}
+    {named_header}
     # East roof
-    roof #1,9,1e-10,1.5,0.3,400,0.5
+    roof #1,9,{after_light}
     roof #2,4,1e-10,1.5,0.3,900,0.5
 
     """
-  stdout = """
-    Highest power point: 256.548 W at 8.46329 A and 30.3131 V
-
-    Every peak in the scan:
-    peak  scanned W  refined W  current A  voltage V
-       1    254.099    254.103    3.87373    65.5966
-       2    256.548    256.548    8.46329    30.3131  highest
-
-    Modules at the highest power point:
-    module  name     voltage V  found by
-         1  roof #1    30.8131  bracket [30.813081181034146, 30.81308118103415]
-         2  roof #2       -0.5  bypass diode
-
-    Certified: none of the 1,001 scanned points beats the answer.
-    The highest of them has 256.548 W at 8.46 A.
-    Resolution: steps of 0.009 A, from 0 to 9 A.
-    That is the limit of this claim: a peak between scanned points can be missed.
-    Such a peak could beat the answer by at most about 0.27256 W.
-
-    """
-  expect run_on(file, "--steps 1000 in.csv") == CommandResult { stdout }
+  expect run_on(file, "--steps 1000 in.csv") == golden_report("hash_in_name")
 }
 
 test "a row can't end with a note" with scenarios {
   file = """
     # East roof
-    name,{header}
-    sun,9,1e-10,1.5,0.3,400,0.5
-    tree,7.5,1e-10,1.5,0.3,480,0.5 # shaded after 3 pm
+    {named_header}
+    {sun}
+    {tree} # shaded after 3 pm
 
     """
   expect run_on(file)
@@ -206,9 +131,9 @@ test "a mistake's line counts the notes above it" with scenarios {
   file = """
     # East roof
 
-    name,{header}
+    {named_header}
     # in full sun
-    sun,9,1e-10,1.5,0.3,400,0.5
+    {sun}
     # behind the oak
     tree,-7.5,1e-10,1.5,0.3,480,0.5
 
@@ -217,13 +142,9 @@ test "a mistake's line counts the notes above it" with scenarios {
 }
 
 test "a file of notes has no modules, with a header or without" with scenarios {
-  expect run_on("# East roof\n{each("name,{header}\n", "")}# to be measured\n")
+  expect run_on("# East roof\n{each("{named_header}\n", "")}# to be measured\n")
     == refusal(2, "the file has no modules")
 }
-
-const named_header = "name,{header}"
-const after_light = "1e-10,1.5,0.3,400,0.5"  // a panel's values after its light current
-const sun = "sun,9,{after_light}"
 
 fn refusal_as_row_or_note(line: Int) -> CommandResult {
   refusal(
@@ -258,29 +179,10 @@ test "notes and quoted names that start with # are told apart" with scenarios {
     "#3",7.5,{after_light}
 
     """
-  stdout = """
-    Highest power point: 695.931 W at 7.28046 A and 95.5889 V
-
-    Every peak in the scan:
-    peak  scanned W  refined W  current A  voltage V
-       1    695.931    695.931    7.28046    95.5889  highest
-       2    517.329    517.329    8.46697    61.0997
-
-    Modules at the highest power point:
-    module  name  voltage V  found by
-         1  sun     33.0888  bracket [33.08875982832482, 33.088759828324825]
-         2  #2      33.0888  bracket [33.08875982832482, 33.088759828324825]
-         3  #3      29.4114  bracket [29.41138530650565, 29.411385306505654]
-
-    Certified: none of the 10,001 scanned points beats the answer.
-    The highest of them has 695.931 W at 7.2801 A.
-    Resolution: steps of 0.0009 A, from 0 to 9 A.
-    That is the limit of this claim: a peak between scanned points can be missed.
-    Such a peak could beat the answer by at most about 0.0859994 W.
-
-    """
-  expect run_on(file) == CommandResult { stdout }
+  expect run_on(file) == golden_report("quoted_hash_names")
 }
+
+// ---- Line breaks ----
 
 test "a note can't hide a row behind U+2028" with scenarios {
   expect run_on("{named_header}\n{sun}\n# note\u{2028}{sun}\n")
@@ -291,6 +193,8 @@ test "a blank line with a lone CR is the first mistake" with scenarios {
   expect run_on("{named_header}\n\r\r\nsun,-9,{after_light}\n")
     == refusal(2, "line 2: a CR isn't followed by an LF")
 }
+
+// ---- An inverter's limits ----
 
 // Returns the block about the limits, which has to be followed by the report without them.
 fn block_for_roof(limits: Str, steps: Int = 10_000) -> Text {
@@ -379,89 +283,6 @@ test "a window that's narrower than one step is found" with scenarios {
     """
 }
 
-// With no shunts and no bypass diodes, its voltage falls by over 800 V just above 5 A.
-const steep_roof = "{named_header}\n"
-  + "sun,9,1e-10,1.5,0.3,1e18,1000\n".repeat(4)
-  + "shade,5,1e-10,1.5,0.3,1e18,1000\n"
-
-test "a maximum voltage between two neighboring currents gets its true power" with scenarios {
-  stdout = """
-    Within the limits: 500 W at 5 A and 100 V
-    Held by: maximum voltage
-    Cost of the limits: 337.385 W (40.2903%)
-    Bypassed modules: none
-    Open-circuit voltage: 188.291 V
-    Allowed currents: 5 to 9 A
-    Certified: no scanned point within the limits beats this one.
-    A missed peak within them could beat it by at most about 0.04 W.
-
-    Highest power point: 837.385 W at 4.95187 A and 169.105 V
-
-    Every peak in the scan:
-    peak  scanned W  refined W  current A  voltage V
-       1    837.385    837.385    4.95187    169.105  highest
-
-    Modules at the highest power point:
-    module  name   voltage V  found by
-         1  sun      35.1506  bracket [35.150596003734535, 35.15059600373454]
-         2  sun      35.1506  bracket [35.150596003734535, 35.15059600373454]
-         3  sun      35.1506  bracket [35.150596003734535, 35.15059600373454]
-         4  sun      35.1506  bracket [35.150596003734535, 35.15059600373454]
-         5  shade    28.5023  bracket [28.50234901088382, 28.502349010883822]
-
-    Certified: none of the 10,001 scanned points beats the answer.
-    The highest of them has 837.385 W at 4.9518 A.
-    Resolution: steps of 0.0009 A, from 0 to 9 A.
-    That is the limit of this claim: a peak between scanned points can be missed.
-    Such a peak could beat the answer by at most about 0.152188 W.
-
-    """
-  expect run_on(steep_roof, "--max-voltage 100 in.csv") == CommandResult { stdout }
-}
-
-test "so does one module, however large its shunt" with scenarios {
-  file = "{named_header}\nm,9,1e-20,1.5,0.3,{each("1e12", "1e15", "1e18")},0.5\n"
-  expect run_on(file, "--max-voltage 12 in.csv").stdout
-    .starts_with("Within the limits: 108 W at 9 A and 12 V\nHeld by: maximum voltage\n")
-}
-
-test "a window that the voltage falls through has its best point at the maximum" with scenarios {
-  expect run_on(steep_roof, "--min-voltage 60 --max-voltage 100 in.csv").stdout
-    .starts_with("Within the limits: 500 W at 5 A and 100 V\nHeld by: maximum voltage\n")
-
-  file = "{named_header}\nsun,9,1e-20,1.5,0.3,1e18,0.5\nchimney,2.5,1e-20,1.5,0.3,1e18,0.5\n"
-  stdout = """
-    Within the limits: 108 W at 9 A and 12 V
-    Held by: maximum voltage
-    Cost of the limits: 451.046 W (80.6814%)
-    Bypassed modules: 2
-    Open-circuit voltage: 142.825 V
-    Allowed currents: 9 to 9 A
-    Certified: no scanned point within the limits beats this one.
-    A missed peak within them could beat it by at most about 0 W.
-
-    Highest power point: 559.046 W at 8.78403 A and 63.6434 V
-
-    Every peak in the scan:
-    peak  scanned W  refined W  current A  voltage V
-       1    331.551    331.551    2.47193    134.127
-       2    559.046    559.046    8.78403    63.6434  highest
-
-    Modules at the highest power point:
-    module  name     voltage V  found by
-         1  sun        64.1434  bracket [64.14343176286667, 64.14343176286668]
-         2  chimney       -0.5  bypass diode
-
-    Certified: none of the 10,001 scanned points beats the answer.
-    The highest of them has 559.046 W at 8.784 A.
-    Resolution: steps of 0.0009 A, from 0 to 9 A.
-    That is the limit of this claim: a peak between scanned points can be missed.
-    Such a peak could beat the answer by at most about 0.0572792 W.
-
-    """
-  expect run_on(file, "--min-voltage 5 --max-voltage 12 in.csv") == CommandResult { stdout }
-}
-
 test "a minimum voltage of 0 is a limit too" with scenarios {
   expect block_for_roof("--min-voltage 0", steps: 10).contains("Cost of the limits: 0 W (0%)")
 }
@@ -494,6 +315,33 @@ test "an overflow that's only met within the limits is reported" with scenarios 
   expect outcome.exit_code == 1 and outcome.stdout == ""
   expect outcome.stderr.ends_with("A is too large to compute\n")
 }
+
+// ---- The crossing ----
+
+// With no shunts and no bypass diodes, its voltage falls by over 800 V just above 5 A.
+const steep_roof = "{named_header}\n"
+  + "sun,9,1e-10,1.5,0.3,1e18,1000\n".repeat(4)
+  + "shade,5,1e-10,1.5,0.3,1e18,1000\n"
+
+test "a maximum voltage between two neighboring currents gets its true power" with scenarios {
+  expect run_on(steep_roof, "--max-voltage 100 in.csv") == golden_report("crossing")
+}
+
+test "one module gets its true power at the maximum voltage, with any shunt" with scenarios {
+  file = "{named_header}\nm,9,1e-20,1.5,0.3,{each("1e12", "1e15", "1e18")},0.5\n"
+  expect run_on(file, "--max-voltage 12 in.csv").stdout
+    .starts_with("Within the limits: 108 W at 9 A and 12 V\nHeld by: maximum voltage\n")
+}
+
+test "a window that the voltage falls through has its best point at the maximum" with scenarios {
+  expect run_on(steep_roof, "--min-voltage 60 --max-voltage 100 in.csv").stdout
+    .starts_with("Within the limits: 500 W at 5 A and 100 V\nHeld by: maximum voltage\n")
+
+  file = "{named_header}\nsun,9,1e-20,1.5,0.3,1e18,0.5\nchimney,2.5,1e-20,1.5,0.3,1e18,0.5\n"
+  expect run_on(file, "--min-voltage 5 --max-voltage 12 in.csv") == golden_report("crossing_alone")
+}
+
+// ---- Damaged and extreme input ----
 
 // Returns the report or the message. Whatever the file, it has to do that without a panic or a
 // hang.
