@@ -343,26 +343,31 @@ test "a window that the voltage falls through has its best point at the maximum"
 
 // ---- Damaged and extreme input ----
 
-// Returns the report or the message. Whatever the file, it has to do that without a panic or a
-// hang.
-fn respond_to(contents: [u8], limits: Limits? = none) -> Text {
-  file = module_file.parse(contents) catch e { return e.message() }
-  solution = search.solve(file.modules, 5) catch e { return report.describe_failure(file, e) }
-  given = limits else return report.describe(file, solution)
-  found = limited.solve(file.modules, solution, given) catch e {
-    return report.describe_failure(file, e)
-  }
-
-  report.describe_limited(file, solution, found else return report.describe_no_point(solution))
+fn main_with_time_limit() -> u8 {
+  tasks.isolated(limits: tasks.Limits { cpu: :total(5s) }, () => main()) catch e { panic("{e}") }
 }
 
-test "a damaged file gets a report or a message" (position: u16, new_byte: u8?) {
+// Returns the report or the message. Whatever the file, there has to be just one of them, without a
+// panic or a hang.
+fn response_to(contents: [u8], limits: Str = "") -> Text {
+  var outcome = CommandResult {}
+  scenarios.run(main_with_time_limit, autostart: false, files: [("in.csv", contents)], () => {
+    outcome = run_command("--steps 5 {limits} in.csv")
+  })
+
+  expect outcome.exit_code is 0 | 1 | 2 | 4 and not outcome.stderr.contains("see --help")
+  expect outcome.stdout.is_empty() != outcome.stderr.is_empty()
+  outcome.stdout + outcome.stderr
+}
+
+test "a damaged file gets a report or a message" (position: u16, new_byte: u8?) with scenarios {
   var input = copy roof
   index = Int(position) % input.size
   if new_byte is some(byte) { input[index] = byte } else { input.truncate(index) }
-  _ = tasks.isolated(limits: tasks.Limits { cpu: :total(5s) }, () => respond_to(input))
+  _ = response_to(input)
 }
 
+// These are in rising order.
 table Extreme | text: Str {
   zero        | "0"
   smallest    | "5e-324"
@@ -372,19 +377,32 @@ table Extreme | text: Str {
   largest     | "1.7e308"
 }
 
-fn extreme_file(first: [Extreme], second: [Extreme]) -> Text {
-  rows = [first, second].map(row => row.map(value => value.text).join(","))
-  "{header}\n{rows.join("\n")}"
+fn extreme_file(rows: [[Extreme; 6]]) -> Text {
+  lines = rows.map(row => row.map(value => value.text).join(","))
+  "{header}\n{lines.join("\n")}"
 }
 
-test "extreme values get a report or a message" (first: [Extreme; 6], second: [Extreme; 6]) {
-  expect not respond_to(extreme_file(first, second)).lower_ascii().contains("nan")
+test "extreme values get a report or a message" (rows: [[Extreme; 6]; 2]) with scenarios {
+  expect not response_to(extreme_file(rows)).lower_ascii().contains("nan")
 }
 
-test "so do extreme limits" (first: [Extreme; 6], second: [Extreme; 6], sizes: [Extreme?; 3]) {
-  values = sizes.map(size => size?.text.to_float())
-  if values[1] == 0.0 or values[2] == 0.0 { return }  // The command line refuses these.
+data ExtremeLimits { min_voltage: Extreme?, max_voltage: Extreme?, max_current: Extreme? }
 
-  limits = Limits { min_voltage: values[0], max_voltage: values[1], max_current: values[2] }
-  expect not respond_to(extreme_file(first, second), limits).lower_ascii().contains("nan")
+test "extreme limits get a report or a message" (rows: [[Extreme; 6]; 2], limits: ExtremeLimits)
+    with scenarios {
+  var lowest = limits.min_voltage, highest = limits.max_voltage
+
+  // The command line refuses a minimum that isn't below the maximum, and a maximum of 0.
+  if limits.min_voltage is some(low) and limits.max_voltage is some(high) {
+    if low == high { return }
+    if Int(low) > Int(high) { swap(edit lowest, edit highest) }
+  }
+
+  if highest == :zero or limits.max_current == :zero { return }
+
+  var options = ""
+  if lowest is some(volts) { options.add(" --min-voltage {volts.text}") }
+  if highest is some(volts) { options.add(" --max-voltage {volts.text}") }
+  if limits.max_current is some(amperes) { options.add(" --max-current {amperes.text}") }
+  expect not response_to(extreme_file(rows), options).lower_ascii().contains("nan")
 }
