@@ -41,6 +41,11 @@ test "the example's middle peak wins" with scenarios {
   expect outcome.stdout.lines()[5].ends_with("highest")
 }
 
+test "of two peaks with equal power, the report marks the first" with scenarios {
+  file = "{named_header}\na,2,1e-300,1e6,0,3,0\nb,6,1e-300,1e6,0,1,0\n"
+  expect run_on(file, "--steps 12 in.csv") == golden_report("equal_peaks")
+}
+
 test "--steps sets the resolution" with scenarios {
   expect run_on(roof, "--steps 90 in.csv").stdout.contains("steps of 0.1 A, from 0 to 9 A.")
 }
@@ -61,6 +66,17 @@ test "a bracket that's only missing at a refined current is reported too" with s
 }
 
 // ---- The file ----
+
+test "columns can come in any order and any case, without names" with scenarios {
+  file = "Bypass_Drop, SHUNT_RESISTANCE ,Light_Current,voltage_scale,series_resistance,"
+    + "saturation_current\r\n0.5, 400 ,9,1.5,0.3,1E-10\r\n\r\n0.7,720,5,1.5,0.3,1E-10\r\n"
+  expect run_on(file, "--steps 200 in.csv") == golden_report("shuffled_columns")
+}
+
+test "an unknown column is refused, with its line" with scenarios {
+  expect run_on("# East roof\n{named_header},count\n{sun},12\n")
+    == refusal(2, "line 2: \"count\" isn't a column; they are {named_header.replace(",", ", ")}")
+}
 
 test "a mistake in the file is reported" with scenarios {
   expect run_on("{header}\n9,1e-10,1.5,0.3,400,-0.5\n")
@@ -287,6 +303,17 @@ test "a minimum voltage of 0 is a limit too" with scenarios {
   expect block_for_roof("--min-voltage 0", steps: 10).contains("Cost of the limits: 0 W (0%)")
 }
 
+test "a minimum voltage of 0 holds a dark string" with scenarios {
+  file = "{named_header}\nsnow 1,0,{after_light}\nsnow 2,0,{after_light}\n"
+  expect run_on(file, "--min-voltage 0 in.csv") == golden_report("dark")
+}
+
+test "the report names the first of two limits that hold the point" with scenarios {
+  file = "{named_header}\nline,4,1e-300,1e6,0,10,0\n"
+  expect run_on(file, "--steps 1 --min-voltage 30 --max-current 1 in.csv")
+    == golden_report("two_limits")
+}
+
 test "limits that allow no current are reported, with no answer" with scenarios {
   expect run_on(roof, "{each("--max-voltage 110 --max-current 6", "--min-voltage 187")} in.csv")
     == refusal(4, "no point is within the limits; the open-circuit voltage is 186.9 V")
@@ -304,6 +331,12 @@ test "a limit that's out of range is refused" with scenarios {
 
   outcome = run_on(roof, "{option} {value} in.csv")
   expect outcome.exit_code == 2 and outcome.stdout == "" and outcome.stderr.contains(option)
+}
+
+test "a missing bracket is reported by the module's name, in a run with limits" with scenarios {
+  file = "{named_header}\n{sun}\nwest,9,1e-10,1e308,0.3,1e308,0.5\n"
+  expect run_on(file, "--max-current 6 in.csv")
+    == refusal(1, "module 2 (west): no bracket was found for its voltage at 0 A")
 }
 
 // The first module's peak is too large for a float, and the unlimited scan steps over it.
@@ -339,6 +372,16 @@ test "a window that the voltage falls through has its best point at the maximum"
 
   file = "{named_header}\nsun,9,1e-20,1.5,0.3,1e18,0.5\nchimney,2.5,1e-20,1.5,0.3,1e18,0.5\n"
   expect run_on(file, "--min-voltage 5 --max-voltage 12 in.csv") == golden_report("crossing_alone")
+}
+
+test "a peak can beat the crossing" with scenarios {
+  file = "{named_header}\nline,10,1e-300,1e6,0,1,0\ncliff,2,1e-20,1.5,0,1e18,0\n"
+  expect run_on(file, "--steps 10 --max-voltage 12 in.csv") == golden_report("crossing_loses")
+}
+
+test "a crossing that's just above the maximum current leaves no point" with scenarios {
+  expect run_on(steep_roof, "--max-voltage 100 --max-current 5 in.csv")
+    == refusal(4, "no point is within the limits; the open-circuit voltage is 188.291 V")
 }
 
 // ---- Damaged and extreme input ----
