@@ -1,4 +1,4 @@
-// Modules that several files' tests use.
+// The modules, strings, limits and files that several files' tests use.
 import ./diode { Module }
 import ./inverter { Limits }
 import ./series
@@ -28,6 +28,12 @@ pub fn linear(light_current: diode.NonNegative, ohms: diode.Positive) -> Module 
   }
 }
 
+// A panel with almost no saturation current. Given a huge shunt, its voltage drops by many volts
+// between its light current and the float just below that.
+pub fn cliff(light_current: diode.NonNegative, ohms: diode.Positive) -> Module {
+  Module { ..panel(light_current), saturation_current: 1e-20, shunt_resistance: ohms }
+}
+
 // Its open-circuit voltage is too large for a float.
 pub fn unsolvable() -> Module {
   Module { ..panel(9.0), voltage_scale: 1e308, shunt_resistance: 1e308 }
@@ -37,6 +43,17 @@ pub fn unsolvable() -> Module {
 // tries between them.
 pub fn unsolvable_when_refined() -> Module {
   Module { ..linear(1.0, 1.4e308), voltage_scale: 1.5e308, series_resistance: 1e308 }
+}
+
+// Below 1 A, V = 106 - 100 I, which peaks at 28.09 W. Above it, V = 7 - I, which peaks at 12.25 W.
+pub fn narrow_and_wide_peaks() -> List<Module> { [linear(1.0, 99.0), linear(7.0, 1.0)] }
+
+// Below 2 A, V = 12 - 4 I, which peaks at 9 W. Above it, V = 6 - I, which also peaks at 9 W.
+pub fn equal_peaks() -> List<Module> { [linear(2.0, 3.0), linear(6.0, 1.0)] }
+
+// The first module would give 2.5e308 W at 5e9 A, a peak that a scan of four steps passes over.
+pub fn hidden_overflow() -> List<Module> {
+  [Module { ..linear(1e10, 1e289), voltage_scale: 1e300 }, linear(1e11, 1.0)]
 }
 
 type Digit = Int where 0 <= it <= 9
@@ -61,6 +78,8 @@ pub fn Sample.module(self) -> Module {
     bypass_drop: 0.2 * F64(@drop),
   }
 }
+
+pub fn modules_of(samples: [Sample]) -> List<Module> { samples.map(sample => sample.module()) }
 
 // Limits for generated tests, which are scaled to the string so that they usually cut its curve.
 pub data SampleLimits { min_voltage: Digit?, window: Digit?, max_current: Digit? }

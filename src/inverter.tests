@@ -1,4 +1,4 @@
-import ./helpers { Sample, SampleLimits, linear, panel, unsolvable_when_refined }
+import ./helpers { Sample, SampleLimits, cliff, linear, modules_of, panel, unsolvable_when_refined }
 
 // V = 40 - 10 I.
 fn stretch_of_line(limits: Limits) -> Stretch? { allowed_stretch([linear(4.0, 10.0)], limits) }
@@ -38,27 +38,27 @@ test "limits that miss the curve allow no current" {
 }
 
 test "a window that the voltage jumps over between two floats allows just the crossing" {
-  cliff = [Module { ..panel(9.0), saturation_current: 1e-20, shunt_resistance: 1e300 }]
-  expect series.point_at(cliff, 9.0.nextafter(0.0)).voltage > 10.0
-  expect series.point_at(cliff, 9.0).voltage < 5.0
+  modules = [cliff(9.0, 1e300)]
+  expect series.point_at(modules, 9.0.nextafter(0.0)).voltage > 10.0
+  expect series.point_at(modules, 9.0).voltage < 5.0
 
   window = Limits { min_voltage: 5.0, max_voltage: 10.0 }
   crossing = Point { current: 9.0, voltage: 10.0, power: 90.0 }
   stretch = Stretch { first: crossing, last: crossing, starts_at_crossing: true }
-  expect allowed_stretch(cliff, window) == stretch
-  expect allowed_stretch(cliff, Limits { ..window, max_current: 9.0 }) == stretch
-  expect allowed_stretch(cliff, Limits { ..window, max_current: 9.0.nextafter(0.0) }) is none
+  expect allowed_stretch(modules, window) == stretch
+  expect allowed_stretch(modules, Limits { ..window, max_current: 9.0 }) == stretch
+  expect allowed_stretch(modules, Limits { ..window, max_current: 9.0.nextafter(0.0) }) is none
 }
 
-// The power at the top of this cliff only just fits in a float.
+// These values are tuned so that the power one float below the light current only just fits.
 test "a power that only overflows at the crossing stops the search" {
   light = 4.191010724569803e180
   scale = 1.1292517394856235e125
-  cliff = [Module { ..linear(light, 1e300), saturation_current: 1.0, voltage_scale: scale }]
-  top = series.point_at(cliff, light.nextafter(0.0))
+  modules = [Module { ..linear(light, 1e300), saturation_current: 1.0, voltage_scale: scale }]
+  top = series.point_at(modules, light.nextafter(0.0))
   limits = Limits { max_voltage: top.voltage.nextafter(0.0) }
-  foot = series.point_at(cliff, light)
-  expect crossing_before(cliff, limits, foot) fails SolveError.power_overflow(_)
+  foot = series.point_at(modules, light)
+  expect crossing_before(modules, limits, foot) fails SolveError.power_overflow(_)
 }
 
 test "a missing bracket on the way to an end stops the search" {
@@ -74,7 +74,7 @@ test "a missing bracket on the way to an end stops the search" {
 }
 
 test "the stretch holds just the allowed currents" (samples: [Sample; 3], sample: SampleLimits) {
-  modules = samples.map(each_sample => each_sample.module())
+  modules = modules_of(samples)
   limits = sample.limits(modules)
   largest = series.largest_current(modules)
   stretch = allowed_stretch(modules, limits)
@@ -94,7 +94,7 @@ test "the stretch holds just the allowed currents" (samples: [Sample; 3], sample
 
 // The search relies on this, and rounding could break it where coarser steps wouldn't show.
 test "voltage never rises from one float of current to the next" (samples: [Sample; 3], at: u8) {
-  modules = samples.map(sample => sample.module())
+  modules = modules_of(samples)
   var point = series.point_at(modules, F64(at) / 20.0)
   for _ in 0..20 {
     next = series.point_at(modules, point.current.nextafter(99.0))

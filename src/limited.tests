@@ -1,4 +1,4 @@
-import ./helpers { Sample, SampleLimits, linear, panel }
+import ./helpers { Sample, SampleLimits, cliff, linear, modules_of, panel }
 import ./scan
 
 fn outcome_of(modules: [Module], steps: scan.Steps, limits: Limits) -> Outcome {
@@ -23,17 +23,15 @@ test "the scan within the limits has both ends, and no scanned point twice" {
   expect points[1..].map(point => point.current) == [1.5, 2.0, 2.5]
 }
 
-// Below 1 A, V = 106 - 100 I, which peaks at 28.09 W. Above it, V = 7 - I, which peaks at 12.25 W.
 test "a peak in a stretch that's narrower than one step is refined" {
-  modules = [linear(1.0, 99.0), linear(7.0, 1.0)]
+  modules = helpers.narrow_and_wide_peaks()
   outcome = outcome_of(modules, 7, Limits { min_voltage: 40.0, max_voltage: 60.0 })
   expect outcome.scanned.points.size == 2
   expect outcome.best.power.is_near(28.09, 1e-9)
 }
 
-// Below 2 A, V = 12 - 4 I, which peaks at 9 W. Above it, V = 6 - I, which also peaks at 9 W.
 test "of points with exactly equal power, the one at the lowest current wins" {
-  modules = [linear(2.0, 3.0), linear(6.0, 1.0)]
+  modules = helpers.equal_peaks()
   outcome = outcome_of(modules, 12, Limits { max_current: each(3.0, 5.0) })
   expect outcome.best == Point { current: 1.5, voltage: 6.0, power: 9.0 }
 }
@@ -48,9 +46,8 @@ test "there's no outcome if no current is allowed" {
   expect solve(modules, search.solve(modules, 10), Limits { min_voltage: 41.0 }) is none
 }
 
-// The first module would give 2.5e308 W at 5e9 A, a peak that the unlimited scan steps over.
 test "an overflow that's only met in refining within the limits leaves no outcome" {
-  modules = [Module { ..linear(1e10, 1e289), voltage_scale: 1e300 }, linear(1e11, 1.0)]
+  modules = helpers.hidden_overflow()
   unlimited = search.solve(modules, 4)
   limits = Limits { max_current: 1e10 }
   expect inverter.allowed_stretch(modules, limits) is not none
@@ -58,7 +55,7 @@ test "an overflow that's only met in refining within the limits leaves no outcom
 }
 
 test "no allowed point beats the best" (samples: [Sample; 3], sample: SampleLimits, count: u8) {
-  modules = samples.map(each_sample => each_sample.module())
+  modules = modules_of(samples)
   limits = sample.limits(modules)
   unlimited = search.solve(modules, Int(count) % 20 + 1)
   finer = scan.scan(modules, 47).filter(point => limits.allow(point))
@@ -180,14 +177,14 @@ test "a limit exactly at a summit holds it, and one just beyond doesn't" {
 
 // Both peaks have 9 W, at 1.5 A and at 3 A.
 test "a limit doesn't hold a distant peak that has the same power" {
-  modules = [linear(2.0, 3.0), linear(6.0, 1.0)]
+  modules = helpers.equal_peaks()
   expect outcome_of(modules, 12, Limits { max_current: 3.0 }).held_by is none
 }
 
 test "a voltage limit holds a point on a cliff, where no current gives that voltage" {
-  cliff = [Module { ..panel(9.0), saturation_current: 1e-16, shunt_resistance: 1e300 }]
-  outcome = outcome_of(cliff, 10, Limits { min_voltage: 1.0, max_voltage: 3.0 })
-  expect series.point_at(cliff, outcome.best.current).voltage < 2.999
+  modules = [Module { ..cliff(9.0, 1e300), saturation_current: 1e-16 }]
+  outcome = outcome_of(modules, 10, Limits { min_voltage: 1.0, max_voltage: 3.0 })
+  expect series.point_at(modules, outcome.best.current).voltage < 2.999
   expect outcome.best.voltage == 3.0 and outcome.held_by == :max_voltage
 }
 
@@ -214,10 +211,10 @@ test "rounding noise doesn't move a point off its limit" {
 }
 
 // The dark modules take away all but 0.7 mV of the first one's 0.6 V.
-test "nor does the larger noise of voltages that nearly cancel" {
+test "the noise of voltages that nearly cancel doesn't move a point off its limit" {
   dark = Sample { light: 0, saturation: 0, scale: 0, series: 0, shunt: 1, drop: 1 }
   lit = Sample { light: 4, saturation: 2, scale: 0, series: 0, shunt: 2, drop: 0 }
-  modules = [lit, Sample { ..dark, drop: 2 }, dark].map(sample => sample.module())
+  modules = modules_of([lit, Sample { ..dark, drop: 2 }, dark])
   limits = SampleLimits { min_voltage: none, window: 0, max_current: none }.limits(modules)
   at_crossing = outcome_of(modules, 7, limits)
   expect at_crossing.held_by == :max_voltage
@@ -229,7 +226,7 @@ test "nor does the larger noise of voltages that nearly cancel" {
 }
 
 test "a point is held just if it's at an end" (samples: [Sample; 3], sample: SampleLimits) {
-  modules = samples.map(each_sample => each_sample.module())
+  modules = modules_of(samples)
   outcome = solve(modules, search.solve(modules, 7), sample.limits(modules)) else return
   if outcome.best.power == 0.0 { return }
 

@@ -339,9 +339,8 @@ test "a missing bracket is reported by the module's name, in a run with limits" 
     == refusal(1, "module 2 (west): no bracket was found for its voltage at 0 A")
 }
 
-// The first module's peak is too large for a float, and the unlimited scan steps over it.
 test "an overflow that's only met within the limits is reported" with scenarios {
-  file = file_of([diode.Module { ..linear(1e10, 1e289), voltage_scale: 1e300 }, linear(1e11, 1.0)])
+  file = file_of(helpers.hidden_overflow())
   expect run_on(file, "--steps 4 in.csv").exit_code == 0
 
   outcome = run_on(file, "--steps 4 --max-current 1e10 in.csv")

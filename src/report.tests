@@ -1,4 +1,4 @@
-import ./helpers { Sample, linear, panel }
+import ./helpers { Sample, cliff, linear, modules_of, panel }
 import ./diode
 import ./inverter { Limits }
 
@@ -83,7 +83,7 @@ fn shows(text: Str, number: F64) -> Bool {
 }
 
 test "the report's figures read back as the solution's" (samples: [Sample; 3], count: u8) {
-  modules = samples.map(sample => sample.module())
+  modules = modules_of(samples)
   steps = Int(count) % 50 + 1
   solution = search.solve(modules, steps)
   text = describe(ModuleFile { names: ["a", "b", "c"], modules }, solution)
@@ -172,8 +172,8 @@ test "the bypassed modules are those at the point within the limits" {
 
 // V = 10 - I once the last two are bypassed. At 6 A, the second drops from about 15 V to 0.
 test "a module is bypassed at the crossing only if it's bypassed at both currents" {
-  cliff = diode.Module { ..panel(6.0), saturation_current: 1e-20, shunt_resistance: 1e18 }
-  modules = [linear(10.0, 1.0), diode.Module { ..cliff, bypass_drop: 0.0 }, linear(1.0, 1.0)]
+  steep = diode.Module { ..cliff(6.0, 1e18), bypass_drop: 0.0 }
+  modules = [linear(10.0, 1.0), steep, linear(1.0, 1.0)]
   crossing = block_of(modules, 10, Limits { max_voltage: 5.0 })
   expect crossing[0] == "Within the limits: 30 W at 6 A and 5 V"
   expect crossing[3] == "Bypassed modules: 3"
@@ -186,8 +186,8 @@ test "a module is bypassed at the crossing only if it's bypassed at both current
 
 // From 2 A, V = 10 - I. The crossing has 24 W, and the scan's ceiling is 3 A x 12 V.
 test "a crossing that loses to a peak still counts in the bound" {
-  cliff = diode.Module { ..linear(2.0, 1e18), saturation_current: 1e-20, voltage_scale: 1.5 }
-  block = block_of([linear(10.0, 1.0), cliff], 10, Limits { max_voltage: 12.0 })
+  steep = diode.Module { ..cliff(2.0, 1e18), series_resistance: 0.0, bypass_drop: 0.0 }
+  block = block_of([linear(10.0, 1.0), steep], 10, Limits { max_voltage: 12.0 })
   expect block[0] == "Within the limits: 25 W at 5 A and 5 V" and block[1] == "Held by: none"
   expect block[3] == "Bypassed modules: 2" and block[5] == "Allowed currents: 2 to 10 A"
   expect block[7].ends_with("at most about 11 W.")
@@ -201,7 +201,7 @@ test "limits cost a dark string nothing" {
 
 // The unlimited scan steps over the peak of 28.09 W, and answers with one of 12.25 W.
 test "a point that beats a coarse scan's answer costs nothing" {
-  block = block_of([linear(1.0, 99.0), linear(7.0, 1.0)], 7, Limits { min_voltage: 40.0 })
+  block = block_of(helpers.narrow_and_wide_peaks(), 7, Limits { min_voltage: 40.0 })
   expect block[0] == "Within the limits: 28.09 W at 0.53 A and 53 V"
   expect block[2] == "Cost of the limits: 0 W (0%)"
 }

@@ -1,4 +1,4 @@
-import ./helpers { Sample, linear, panel, unsolvable }
+import ./helpers { Sample, linear, modules_of, panel, unsolvable }
 
 fn peaks_of(powers: [F64]) -> List<Int> {
   points = powers.map(power => Point { current: 1.0, voltage: power, power })
@@ -37,13 +37,13 @@ test "the highest of equal points is the first" {
   expect find_highest(points) == 1
 }
 
-test "the ceiling of a straight line" {
+test "the ceiling is the most that a step's last current and first voltage give" {
   // The voltages are 40, 30, 20, 10 and 0, and the true peak is 40 W.
   expect power_ceiling(scan([linear(4.0, 10.0)], 4)).is_near(60.0, 1e-12)
 }
 
 test "a fine scan never passes a coarse scan's ceiling" (samples: [Sample; 3], steps: u8) {
-  modules = samples.map(sample => sample.module())
+  modules = modules_of(samples)
   ceiling = power_ceiling(scan(modules, Int(steps) % 20 + 1))
   expect scan(modules, 101).all(point => point.power <= ceiling)
 }

@@ -1,4 +1,4 @@
-import ./helpers { Sample, linear, panel, unsolvable, unsolvable_when_refined }
+import ./helpers { Sample, linear, modules_of, panel, unsolvable, unsolvable_when_refined }
 
 test "a straight line peaks at half its current, however coarse the scan" {
   answer = solve([linear(4.0, 10.0)], each(1, 2, 3, 1000)).answer()
@@ -21,18 +21,16 @@ test "a peak that scans lower still wins if it refines higher" {
   expect solution.answer().power.is_near(32.5 * 32.5 / 40.0, 1e-9)
 }
 
-// Below 1 A, V = 106 - 100 I, which peaks at 28.09 W. Above it, V = 7 - I, which peaks at 12.25 W.
 test "a peak that a coarse scan hides is under its ceiling, and a finer scan finds it" {
-  modules = [linear(1.0, 99.0), linear(7.0, 1.0)]
+  modules = helpers.narrow_and_wide_peaks()
   coarse = solve(modules, 7)
   expect coarse.answer().power.is_near(12.25, 1e-9)
   expect scan.power_ceiling(coarse.points) > 28.09
   expect solve(modules, 14).answer().power.is_near(28.09, 1e-9)
 }
 
-// Below 2 A, V = 12 - 4 I, which peaks at 9 W. Above it, V = 6 - I, which also peaks at 9 W.
 test "of peaks with exactly equal power, the one at the lowest current wins" {
-  solution = solve([linear(2.0, 3.0), linear(6.0, 1.0)], 12)
+  solution = solve(helpers.equal_peaks(), 12)
   expect solution.peaks.map(peak => peak.refined.power) == [9.0, 9.0]
   expect solution.answer() == Point { current: 1.5, voltage: 6.0, power: 9.0 }
 }
@@ -65,7 +63,7 @@ test "a power that overflows at a refined current leaves no answer" {
 }
 
 test "each refined peak is a summit of the curve" (samples: [Sample; 3], steps: u8) {
-  modules = samples.map(sample => sample.module())
+  modules = modules_of(samples)
   for peak in solve(modules, Int(steps) % 50 + 1).peaks {
     for factor in [1.0 - 1e-5, 1.0 + 1e-5] {
       nearby = series.point_at(modules, peak.refined.current * factor)

@@ -1,4 +1,4 @@
-import ./helpers { Sample, linear, panel, unsolvable }
+import ./helpers { Sample, linear, modules_of, panel, unsolvable }
 
 test "voltages add, and power is current times voltage" {
   point = point_at([linear(4.0, 10.0), linear(3.0, 5.0)], 2.0)
@@ -22,7 +22,7 @@ test "a power that's too large for a float is a failure" {
 }
 
 test "voltage never rises with current, and is gone at the largest" (samples: [Sample; 3], at: u8) {
-  modules = samples.map(sample => sample.module())
+  modules = modules_of(samples)
   current = F64(at) / 20.0
   expect point_at(modules, current + 0.01).voltage <= point_at(modules, current).voltage
   expect point_at(modules, largest_current(modules)).voltage <= 0.0
