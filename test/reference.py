@@ -17,6 +17,10 @@ Module = namedtuple(
     "light_current saturation_current voltage_scale series_resistance shunt_resistance bypass_drop",
 )
 
+# The searches end at this current, in amperes. It only has to be above every peak and every current
+# at which a bypass diode turns on, and no module here has a light current above 9 A.
+SEARCH_END = 1000.0
+
 
 def log_lambert_w_of_exp(x):
     """Returns ln W(exp(x)), which is the u with exp(u) + u = x, by Newton's method."""
@@ -53,10 +57,11 @@ def last_current(is_low_enough, high):
 
 
 def bypass_current(module):
-    return last_current(lambda current: cell_voltage(module, current) > -module.bypass_drop, 1000.0)
+    lowest = -module.bypass_drop
+    return last_current(lambda current: cell_voltage(module, current) > lowest, SEARCH_END)
 
 
-def best_current(modules, first=0.0, last=1000.0):
+def best_current(modules, first=0.0, last=SEARCH_END):
     edges = sorted({first, last, *(c for c in map(bypass_current, modules) if first < c < last)})
     summits = [first]
     for low, high in zip(edges, edges[1:]):
@@ -71,6 +76,7 @@ def best_current(modules, first=0.0, last=1000.0):
 
 
 def run_program(modules, *options):
+    """Returns the finished process, whatever its exit code."""
     with open("modules.csv", "w") as file:
         for row in [Module._fields, *modules]:
             print(*row, sep=",", file=file)
@@ -78,7 +84,7 @@ def run_program(modules, *options):
     return subprocess.run(command, text=True, capture_output=True)
 
 
-def run(modules, *options):
+def reported_answer(modules, *options):
     """Returns the first answer's power and current, and the margin that it allows itself."""
     outcome = run_program(modules, *options)
     outcome.check_returncode()
@@ -102,14 +108,14 @@ def check(modules):
     expected = power(modules, best_current(modules))
     rounding = expected * 6e-6  # The report has six significant digits.
 
-    watts, amperes, _ = run(modules)
+    watts, amperes, _ = reported_answer(modules)
     assert abs(watts - expected) <= rounding, (modules, watts, expected)
     # Rounding the current can cost power at a sharp peak, so look across that rounding.
     nearby = max(power(modules, amperes * (1 + step * 1e-6)) for step in range(-5, 6))
     assert abs(nearby - expected) <= rounding, (modules, amperes, expected)
 
     # A coarse scan may miss the highest peak, but by no more than it admits.
-    watts, _, margin = run(modules, "--steps", "5")
+    watts, _, margin = reported_answer(modules, "--steps", "5")
     assert watts - rounding <= expected <= watts + margin + rounding, (modules, watts, margin)
 
 
@@ -157,7 +163,7 @@ def check_limits(modules, limits):
         figures = re.findall(r"-?\d[\d.e+-]*", block[heading])
         assert len(figures) == len(numbers) and all(map(shows, figures, numbers)), (numbers, context)
 
-    coarse, _, margin = run(modules, "--steps", "5", *options)
+    coarse, _, margin = reported_answer(modules, "--steps", "5", *options)
     assert coarse * (1 - 6e-6) <= watts <= (coarse + margin) * (1 + 6e-6), (coarse, context)
     return holder
 
@@ -168,7 +174,7 @@ def check_cliff(modules, highest):
     beyond = best_current(modules, first * (1 + 1e-12))
     expected = max(first * highest, power(modules, beyond))
 
-    watts, _, _ = run(modules, f"--max-voltage={highest}")
+    watts, _, _ = reported_answer(modules, f"--max-voltage={highest}")
     assert shows(watts, expected), (modules, highest, watts, expected)
 
 
