@@ -1,6 +1,9 @@
 // The modules, strings, limits and files that several files' tests use.
 import ./diode { Module }
 import ./inverter { Limits }
+import ./limited { Outcome }
+import ./scan
+import ./search
 import ./series
 
 // A 60-cell module, which gives about 250 W at a light current of 9 A.
@@ -54,6 +57,15 @@ pub fn equal_peaks() -> List<Module> { [linear(2.0, 3.0), linear(6.0, 1.0)] }
 // The first module would give 2.5e308 W at 5e9 A, a peak that a scan of four steps passes over.
 pub fn hidden_overflow() -> List<Module> {
   [Module { ..linear(1e10, 1e289), voltage_scale: 1e300 }, linear(1e11, 1.0)]
+}
+
+pub fn outcome_of(modules: [Module], steps: scan.Steps, limits: Limits) -> Outcome {
+  limited.solve(modules, search.solve(modules, steps), limits) else panic("no point is allowed")
+}
+
+// V = 40 - 10 I, which peaks at 2 A.
+pub fn on_line(steps: scan.Steps, limits: Limits) -> Outcome {
+  outcome_of([linear(4.0, 10.0)], steps, limits)
 }
 
 type Digit = Int where 0 <= it <= 9

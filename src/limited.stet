@@ -1,6 +1,7 @@
 // Finds the highest power point within an inverter's limits.
 import ./diode { Module }
-import ./inverter { Limit, Limits, Stretch }
+import ./holder { Limit }
+import ./inverter { Limits, Stretch }
 import ./scan
 import ./search { Solution }
 import ./series { Point }
@@ -165,5 +166,5 @@ pub fn solve(modules: [Module], unlimited: Solution, limits: Limits) -> Outcome?
     stays_on_curve(modules, limits, scanned, best)
   }
 
-  Outcome { stretch, scanned, best, held_by: limits.holder_of(best, modules, stretch) }
+  Outcome { stretch, scanned, best, held_by: holder.find(modules, limits, stretch, best) }
 }
