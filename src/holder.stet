@@ -40,7 +40,7 @@ fn Noise.covers(self, point: Point, other: Point) -> Bool {
 
 // Returns the first limit that the point sits on, or that only rounding noise has moved it off.
 pub fn find(modules: [Module], limits: Limits, stretch: Stretch, point: Point) -> Limit? {
-  if stretch.is_crossing(point) { return :max_voltage }
+  if stretch.has_crossing_at(point) { return :max_voltage }
 
   noise = noise_at(modules, point.current)
   places = [point, stretch.first, stretch.last].filter(place => noise.covers(point, place))

@@ -1,4 +1,8 @@
 // An inverter's limits, and the stretch of the string's curve that they allow.
+//
+// That stretch has two kinds of point. A computed point has the voltage that the solver finds at
+// its current. But the voltage can fall through the maximum between two neighboring floats of
+// current. The crossing is then the point at exactly that voltage, and the higher of the two.
 import ./diode { Module, NonNegative, Positive }
 import ./scan
 import ./series { Point, SolveError }
@@ -15,14 +19,12 @@ pub spec fn Limits.are_met(self, current: F64, voltage: F64) -> Bool {
     and (if @max_current is some(largest) { current <= largest })
 }
 
-// The scan covers this current, and the string meets every limit there.
-pub spec fn is_allowed(modules: [Module], limits: Limits, current: F64) -> Bool {
+pub spec fn Limits.are_met_by(self, point: Point) -> Bool { @are_met(point.current, point.voltage) }
+
+// The scan covers this current, and the voltage that's computed there meets every limit.
+pub spec fn is_allowed_as_computed(modules: [Module], limits: Limits, current: F64) -> Bool {
   0.0 <= current <= series.largest_current(modules)
     and limits.are_met(current, series.total_voltage(modules, current))
-}
-
-pub spec fn is_allowed_point(modules: [Module], limits: Limits, point: Point) -> Bool {
-  series.is_on_curve(modules, point) and is_allowed(modules, limits, point.current)
 }
 
 // The string passes through the maximum voltage at this current, and meets the other limits there.
@@ -32,21 +34,23 @@ pub spec fn passes_maximum(modules: [Module], limits: Limits, current: F64) -> B
     and limits.are_met(current, highest)
 }
 
-// The crossing is the point at exactly the maximum voltage, if the voltage falls through that
-// between two neighboring currents. It has the higher of the two.
-pub spec fn is_allowed_crossing(modules: [Module], limits: Limits, point: Point) -> Bool {
+spec fn is_crossing(modules: [Module], limits: Limits, point: Point) -> Bool {
   point.is_finite()
     and passes_maximum(modules, limits, point.current)
     and limits.max_voltage == point.voltage
     and point.power == point.current * point.voltage
 }
 
-pub spec fn is_within(modules: [Module], limits: Limits, point: Point) -> Bool {
-  is_allowed_point(modules, limits, point) or is_allowed_crossing(modules, limits, point)
+pub spec fn is_computed_or_crossing(modules: [Module], limits: Limits, point: Point) -> Bool {
+  scan.is_computed(modules, point) or is_crossing(modules, limits, point)
 }
 
 // The failure really happens, at a current that the scan covers or at the crossing.
-pub spec fn is_real_failure(modules: [Module], limits: Limits, failure: SolveError) -> Bool {
+pub spec fn is_failure_in_range_or_at_crossing(
+  modules: [Module],
+  limits: Limits,
+  failure: SolveError,
+) -> Bool {
   scan.is_failure_in_range(modules, failure)
     or (failure is :power_overflow(current)
       and passes_maximum(modules, limits, current)
@@ -74,7 +78,9 @@ pub fn Limits.top_current(self, modules: [Module]) -> NonNegative {
 // The points at the lowest and the highest allowed current.
 pub data Stretch { first: Point, last: Point, starts_at_crossing: Bool }
 
-pub fn Stretch.is_crossing(self, point: Point) -> Bool { @starts_at_crossing and point == @first }
+pub fn Stretch.has_crossing_at(self, point: Point) -> Bool {
+  @starts_at_crossing and point == @first
+}
 
 spec fn is_between(one: Point, other: Point, current: F64) -> Bool {
   one.current <= current <= other.current or other.current <= current <= one.current
@@ -82,10 +88,11 @@ spec fn is_between(one: Point, other: Point, current: F64) -> Bool {
 
 // Beyond a point that breaks a limit, the curve never comes back within the limits.
 proof fn no_gaps(modules: [Module], limits: Limits, inside: Point, outside: Point, current: F64) {
-  require is_allowed_point(modules, limits, inside)
+  require scan.is_computed(modules, inside) and limits.are_met_by(inside)
   require series.is_on_curve(modules, outside) and not limits.allow(outside)
 
-  claim if series.voltage_never_rises(modules) and is_allowed(modules, limits, current) {
+  claim if series.voltage_never_rises(modules)
+      and is_allowed_as_computed(modules, limits, current) {
     not (inside.current <= outside.current <= current
       or current <= outside.current <= inside.current)
   }
@@ -100,15 +107,17 @@ proof fn nothing_between(one: F64, other: F64, number: F64) {
 // Returns the last allowed point on the way from `start` to `goal`, in either direction. Like a
 // module's bisection, it halves the count of floats, so there's no tolerance to choose.
 fn furthest_allowed(modules: [Module], limits: Limits, start: Point, goal: Point) -> Point {
-  proved require is_allowed_point(modules, limits, start) and series.is_on_curve(modules, goal)
-  proved require 0.0 <= goal.current <= series.largest_current(modules)
+  proved require scan.is_computed(modules, start) and limits.are_met_by(start)
+  proved require scan.is_computed(modules, goal)
   claim if succeeds {
-    is_allowed_point(modules, limits, result) and is_between(start, goal, result.current)
+    scan.is_computed(modules, result)
+      and limits.are_met_by(result)
+      and is_between(start, goal, result.current)
   }
 
   claim if succeeds and series.voltage_never_rises(modules) {
     every current: F64 {
-      if is_between(start, goal, current) and is_allowed(modules, limits, current) {
+      if is_between(start, goal, current) and is_allowed_as_computed(modules, limits, current) {
         is_between(start, result, current)
       }
     }
@@ -121,7 +130,7 @@ fn furthest_allowed(modules: [Module], limits: Limits, start: Point, goal: Point
 
   var inside = start, outside = goal
   loop {
-    invariant is_allowed_point(modules, limits, inside)
+    invariant scan.is_computed(modules, inside) and limits.are_met_by(inside)
     invariant series.is_on_curve(modules, outside) and not limits.allow(outside)
     invariant is_between(start, goal, outside.current)
       and is_between(start, outside, inside.current)
@@ -133,7 +142,7 @@ fn furthest_allowed(modules: [Module], limits: Limits, start: Point, goal: Point
       prove every current: F64 {
         if series.voltage_never_rises(modules)
             and is_between(start, goal, current)
-            and is_allowed(modules, limits, current) {
+            and is_allowed_as_computed(modules, limits, current) {
           is_between(start, inside, current)
         }
       } by {
@@ -151,17 +160,16 @@ fn furthest_allowed(modules: [Module], limits: Limits, start: Point, goal: Point
 
 // Returns the crossing, if it's just before this point and meets the other limits.
 fn crossing_before(modules: [Module], limits: Limits, point: Point) -> Point? {
-  proved require series.is_on_curve(modules, point)
-  proved require 0.0 <= point.current <= series.largest_current(modules)
+  proved require scan.is_computed(modules, point)
   claim if succeeds and result is some(crossing) {
-    is_allowed_crossing(modules, limits, crossing) and identical(crossing.current, point.current)
+    is_crossing(modules, limits, crossing) and identical(crossing.current, point.current)
   }
 
   claim if succeeds and result is none and passes_maximum(modules, limits, point.current) {
     limits.max_voltage == point.voltage
   }
 
-  claim if fails failure { is_real_failure(modules, limits, failure) }
+  claim if fails failure { is_failure_in_range_or_at_crossing(modules, limits, failure) }
 
   highest = try limits.max_voltage
   if point.current == 0.0 { return none }
@@ -175,20 +183,22 @@ fn crossing_before(modules: [Module], limits: Limits, point: Point) -> Point? {
 }
 
 pub spec fn Stretch.has_allowed_ends(self, modules: [Module], limits: Limits) -> Bool {
-  is_within(modules, limits, @first)
-    and is_within(modules, limits, @last)
+  is_computed_or_crossing(modules, limits, @first)
+    and is_computed_or_crossing(modules, limits, @last)
+    and limits.are_met_by(@first)
+    and limits.are_met_by(@last)
     and @first.current <= @last.current
 }
 
-// Returns none if no current is allowed. Voltage never rises with current, so the maximum voltage
-// sets the first end, and the other two limits set the last.
+// Returns none if neither a computed point nor the crossing meets the limits. Voltage never rises
+// with current, so the maximum voltage sets the first end, and the other two limits set the last.
 pub fn allowed_stretch(modules: [Module], limits: Limits) -> Stretch? {
   claim if succeeds and result is some(stretch) { stretch.has_allowed_ends(modules, limits) }
 
   // No allowed current is left out, even by one float.
   claim if succeeds and series.voltage_never_rises(modules) {
     every current: F64 {
-      if is_allowed(modules, limits, current) {
+      if is_allowed_as_computed(modules, limits, current) {
         result is some(stretch) and stretch.first.current <= current <= stretch.last.current
       }
     }
@@ -206,7 +216,7 @@ pub fn allowed_stretch(modules: [Module], limits: Limits) -> Stretch? {
   }
 
   claim if succeeds { series.point_at never failed }
-  claim if fails failure { is_real_failure(modules, limits, failure) }
+  claim if fails failure { is_failure_in_range_or_at_crossing(modules, limits, failure) }
 
   open_circuit = series.point_at(modules, 0.0)
   top = series.point_at(modules, limits.top_current(modules))

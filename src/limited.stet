@@ -1,7 +1,7 @@
 // Finds the highest power point within an inverter's limits.
 import ./diode { Module }
 import ./holder { Limit }
-import ./inverter { Limits, Stretch }
+import ./inverter { Limits, Stretch, is_computed_or_crossing }
 import ./scan
 import ./search { Solution }
 import ./series { Point }
@@ -21,18 +21,6 @@ pub spec fn is_scan_within(stretch: Stretch, whole_scan: [Point], points: [Point
       points[1..points.size - 1],
       whole_scan.filter(point => stretch.first.current < point.current < stretch.last.current)[..],
     )
-}
-
-// Its points are in order along the curve, which includes the crossing, and its peaks refine them.
-pub spec fn is_solution_within(modules: [Module], limits: Limits, solution: Solution) -> Bool {
-  scan.is_in_order(solution.points)
-    and (every point in solution.points { is_on_scanned_curve(modules, limits, point) })
-    and every peak in solution.peaks { search.is_refinement(modules, solution.points, peak) }
-}
-
-pub spec fn is_on_scanned_curve(modules: [Module], limits: Limits, point: Point) -> Bool {
-  (series.is_on_curve(modules, point) or inverter.is_allowed_crossing(modules, limits, point))
-    and 0.0 <= point.current <= series.largest_current(modules)
 }
 
 // The stretch's two ends, and the points of the whole scan that are between them.
@@ -56,7 +44,7 @@ fn beats(point: Point, other: Point) -> Bool {
 
 // The rival breaks a limit, or has less power, or has as much at a current that's no lower.
 pub spec fn is_no_better(limits: Limits, rival: Point, best: Point) -> Bool {
-  not limits.are_met(rival.current, rival.voltage)
+  not limits.are_met_by(rival)
     or rival.power < best.power
     or (rival.power == best.power and rival.current >= best.current)
 }
@@ -71,10 +59,11 @@ spec fn is_in(solution: Solution, wanted: Point) -> Bool {
     or any peak in solution.peaks { identical(peak.refined, wanted) }
 }
 
-proof fn stays_on_curve(modules: [Module], limits: Limits, solution: Solution, point: Point) {
-  require is_solution_within(modules, limits, solution)
+proof fn stays_on_curve(modules: [Module], limits: Limits, solution: Solution, best: Point) {
+  require search.refines_its_points(modules, solution)
+  require every point in solution.points { is_computed_or_crossing(modules, limits, point) }
 
-  claim if is_in(solution, point) { is_on_scanned_curve(modules, limits, point) }
+  claim if is_in(solution, best) { is_computed_or_crossing(modules, limits, best) }
 }
 
 // Returns the best of `start` and of the solution's allowed points. Even points inside the stretch
@@ -105,13 +94,13 @@ fn best_allowed(limits: Limits, start: Point, solution: Solution) -> Point {
   best
 }
 
-// Returns none if no current is allowed.
+// Returns none if neither a computed point nor the crossing meets the limits.
 pub fn solve(modules: [Module], unlimited: Solution, limits: Limits) -> Outcome? {
   proved require search.is_solution_of(modules, unlimited)
 
   // The point is on the curve, and breaks no limit.
   claim if succeeds and result is some(outcome) {
-    inverter.is_within(modules, limits, outcome.best)
+    is_computed_or_crossing(modules, limits, outcome.best) and limits.are_met_by(outcome.best)
   }
 
   // No point or peak of either scan that's within the limits beats it, and nor does either end.
@@ -125,13 +114,14 @@ pub fn solve(modules: [Module], unlimited: Solution, limits: Limits) -> Outcome?
   claim if succeeds and result is some(outcome) {
     outcome.stretch.has_allowed_ends(modules, limits)
       and is_scan_within(outcome.stretch, unlimited.points, outcome.scanned.points)
-      and is_solution_within(modules, limits, outcome.scanned)
+      and search.refines_its_points(modules, outcome.scanned)
+      and every point in outcome.scanned.points { is_computed_or_crossing(modules, limits, point) }
   }
 
   // If any current is allowed, there's a point, and that current is in the stretch.
   claim if succeeds and series.voltage_never_rises(modules) {
     every current: F64 {
-      if inverter.is_allowed(modules, limits, current) {
+      if inverter.is_allowed_as_computed(modules, limits, current) {
         result is some(outcome)
           and outcome.stretch.first.current <= current <= outcome.stretch.last.current
       }
@@ -153,7 +143,10 @@ pub fn solve(modules: [Module], unlimited: Solution, limits: Limits) -> Outcome?
   claim if succeeds { series.point_at never failed }
 
   // Nothing else does.
-  claim if fails failure { inverter.is_real_failure(modules, limits, failure) }
+  claim if fails failure {
+    inverter.is_failure_in_range_or_at_crossing(modules, limits, failure)
+  }
+
   claim never panics
   claim terminates
 
@@ -162,7 +155,7 @@ pub fn solve(modules: [Module], unlimited: Solution, limits: Limits) -> Outcome?
 
   // The unlimited peaks compete too, so limits that the unlimited answer meets cost nothing.
   best = best_allowed(limits, best_allowed(limits, stretch.first, scanned), unlimited)
-  prove inverter.is_within(modules, limits, best) by {
+  prove is_computed_or_crossing(modules, limits, best) by {
     stays_on_curve(modules, limits, scanned, best)
   }
 

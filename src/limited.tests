@@ -58,7 +58,7 @@ test "no allowed point beats the best" (samples: [Sample; 3], sample: SampleLimi
   best = outcome.best
   computed = series.point_at(modules, best.current)
   expect limits.allow(best)
-  if outcome.stretch.is_crossing(best) {
+  if outcome.stretch.has_crossing_at(best) {
     previous = series.point_at(modules, best.current.nextafter(0.0))
     expect computed.voltage < best.voltage < previous.voltage
     expect limits.max_voltage == best.voltage and best.power == best.current * best.voltage

@@ -96,7 +96,7 @@ fn cost(unlimited: Point, best: Point) -> Text {
 fn bypassed_modules(file: ModuleFile, outcome: Outcome) -> Text {
   best = outcome.best
   var currents: List<F64> = [best.current]
-  if outcome.stretch.is_crossing(best) { currents.push(series.current_below(best.current)) }
+  if outcome.stretch.has_crossing_at(best) { currents.push(series.current_below(best.current)) }
 
   var numbers = List<Text>()
   for index, module in file.modules {

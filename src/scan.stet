@@ -72,6 +72,11 @@ proof fn scan_is_in_order(modules: [Module], steps: Steps, points: [Point]) {
   }
 }
 
+// The solver computes this point, at a current that the scan covers.
+pub spec fn is_computed(modules: [Module], point: Point) -> Bool {
+  series.is_on_curve(modules, point) and 0.0 <= point.current <= series.largest_current(modules)
+}
+
 // The failure really happens, at a current that the scan covers.
 pub spec fn is_failure_in_range(modules: [Module], failure: series.SolveError) -> Bool {
   series.is_real_failure(modules, failure)

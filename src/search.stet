@@ -188,13 +188,15 @@ pub fn compare_peaks(modules: [Module], take points: List<Point>) -> Solution {
   Solution { points, highest_scanned, peaks, winner }
 }
 
-// Its points are in order along the part of the curve that's scanned, and its peaks refine them.
-pub spec fn is_solution_of(modules: [Module], solution: Solution) -> Bool {
+// Its points are in order of current, and its peaks refine them.
+pub spec fn refines_its_points(modules: [Module], solution: Solution) -> Bool {
   scan.is_in_order(solution.points)
-    and (every point in solution.points {
-      series.is_on_curve(modules, point) and 0.0 <= point.current <= series.largest_current(modules)
-    })
     and every peak in solution.peaks { is_refinement(modules, solution.points, peak) }
+}
+
+pub spec fn is_solution_of(modules: [Module], solution: Solution) -> Bool {
+  refines_its_points(modules, solution)
+    and every point in solution.points { scan.is_computed(modules, point) }
 }
 
 pub fn solve(modules: [Module], steps: scan.Steps) -> Solution {
