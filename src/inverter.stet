@@ -188,6 +188,7 @@ pub spec fn Stretch.has_allowed_ends(self, modules: [Module], limits: Limits) ->
     and limits.are_met_by(@first)
     and limits.are_met_by(@last)
     and @first.current <= @last.current
+    and if @starts_at_crossing { is_crossing(modules, limits, @first) }
 }
 
 // Returns none if neither a computed point nor the crossing meets the limits. Voltage never rises

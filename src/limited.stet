@@ -11,6 +11,7 @@ pub data Outcome {
   scanned: Solution,  // the scan within the limits, and its refined peaks
   best: Point,
   held_by: Limit?,
+  bypassed: List<Size>,  // the indexes of the modules that are bypassed at the best point
 }
 
 pub spec fn is_scan_within(stretch: Stretch, whole_scan: [Point], points: [Point]) -> Bool {
@@ -94,6 +95,19 @@ fn best_allowed(limits: Limits, start: Point, solution: Solution) -> Point {
   best
 }
 
+// The crossing lies between two currents, and a module has to be bypassed at both.
+fn bypassed_modules(modules: [Module], stretch: Stretch, point: Point) -> List<Size> {
+  var currents: List<F64> = [point.current]
+  if stretch.has_crossing_at(point) { currents.push(series.current_below(point.current)) }
+
+  var indexes = List<Size>()
+  for index, module in modules {
+    if currents.all(current => module.state_at(current) is some(:bypassed)) { indexes.push(index) }
+  }
+
+  indexes
+}
+
 // Returns none if neither a computed point nor the crossing meets the limits.
 pub fn solve(modules: [Module], unlimited: Solution, limits: Limits) -> Outcome? {
   proved require search.is_solution_of(modules, unlimited)
@@ -159,5 +173,6 @@ pub fn solve(modules: [Module], unlimited: Solution, limits: Limits) -> Outcome?
     stays_on_curve(modules, limits, scanned, best)
   }
 
-  Outcome { stretch, scanned, best, held_by: holder.find(modules, limits, stretch, best) }
+  held_by = holder.find(modules, limits, stretch, best)
+  Outcome { stretch, scanned, best, held_by, bypassed: bypassed_modules(modules, stretch, best) }
 }

@@ -92,20 +92,8 @@ fn cost(unlimited: Point, best: Point) -> Text {
   }
 }
 
-// The crossing lies between two currents, and a module has to be bypassed at both.
-fn bypassed_modules(file: ModuleFile, outcome: Outcome) -> Text {
-  best = outcome.best
-  var currents: List<F64> = [best.current]
-  if outcome.stretch.has_crossing_at(best) { currents.push(series.current_below(best.current)) }
-
-  var numbers = List<Text>()
-  for index, module in file.modules {
-    if currents.all(current => module.state_at(current) is some(:bypassed)) {
-      numbers.push("{index + 1}")
-    }
-  }
-
-  if numbers.is_empty() { "none" } else { numbers.join(", ") }
+fn module_numbers(indexes: [Size]) -> Text {
+  if indexes.is_empty() { "none" } else { indexes.map(index => "{index + 1}").join(", ") }
 }
 
 // The block about the limits, and then the whole of the unlimited report.
@@ -116,7 +104,7 @@ pub fn describe_limited(file: ModuleFile, solution: Solution, outcome: Outcome) 
     Within the limits: {describe_point(best)}
     Held by: {outcome.held_by?.label else "none"}
     Cost of the limits: {cost(solution.answer(), best)}
-    Bypassed modules: {bypassed_modules(file, outcome)}
+    Bypassed modules: {module_numbers(outcome.bypassed)}
     Open-circuit voltage: {open_circuit_voltage(solution)} V
     Allowed currents: {figure(stretch.first.current)} to {figure(stretch.last.current)} A
     Certified: no scanned point within the limits beats this one.
