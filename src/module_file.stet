@@ -2,6 +2,7 @@
 import csv
 import unicode
 import ./diode { Module, NonNegative, Positive }
+import ./line_kind { could_be_row, has_no_stray_break, is_header_or_row, reads_as_note }
 
 // `names[i]` is the name of `modules[i]`, and may be empty.
 pub data ModuleFile { names: List<Text>, modules: List<Module> } where names.size == modules.size
@@ -132,36 +133,6 @@ fn read_module(row: Row) -> Module {
   }
 }
 
-// Only LF and CR LF end a line, but an editor may show a line break at any of these.
-fn is_stray_break(char: Char) -> Bool {
-  char is '\r' | '\u{b}' | '\u{c}' | '\u{85}' | '\u{2028}' | '\u{2029}'
-}
-
-spec fn is_one_line(line: Str) -> Bool {
-  every char in line.chars { not is_stray_break(char) }
-}
-
-fn is_note(line: Str) -> Bool {
-  claim result == reads_as_note(line)
-
-  (indentation, words) = line.cut('#')
-  words is not none and indentation.is_blank()
-}
-
-// All that comes before its first # is Unicode spaces and byte-order marks.
-spec fn reads_as_note(line: [u8]) -> Bool {
-  line.find('#') is some(at) and every code in utf8_chars(line[..at]) { is_blank_char(code) }
-}
-
-const values_in_row = 6
-
-// Quotes are ignored, since a note needn't close them.
-fn could_be_row(line: Str) -> Bool {
-  line.split(',').list().count(piece => not piece.is_blank()) >= values_in_row
-}
-
-spec fn is_header_or_row(line: Str) -> Bool { not line.is_blank() and not reads_as_note(line) }
-
 // No module is skipped: each line that isn't blank or a note gives one, except for the header.
 pub spec fn has_module_for_each_line(file: ModuleFile, text: Str) -> Bool {
   file.modules.size == text.lines().count(line => is_header_or_row(line)) - 1
@@ -182,7 +153,7 @@ pub spec fn has_no_row_in_a_note(text: Str) -> Bool {
 spec fn may_be_blamed(lines: [Str], index: Int) -> Bool {
   line = lines.get(index) else return false
   is_header_or_row(line)
-    or not is_one_line(line)
+    or not has_no_stray_break(line)
     or (reads_as_note(line) and is_below_header(lines, index) and could_be_row(line))
 }
 
@@ -212,12 +183,12 @@ fn parse_text(text: Str) -> ModuleFile {
 
   // An editor shows the lines that were counted, up to the first mistake.
   claim if succeeds {
-    every line in text.lines() { is_one_line(line) }
+    every line in text.lines() { has_no_stray_break(line) }
   }
 
   claim if fails InvalidFile(e) {
     every index, line in text.lines() {
-      if index + 1 < e.line { is_one_line(line) }
+      if index + 1 < e.line { has_no_stray_break(line) }
     }
   }
 
@@ -232,22 +203,18 @@ fn parse_text(text: Str) -> ModuleFile {
     invariant lines[..index].count(earlier => is_header_or_row(earlier))
       == modules.size + if header is none { 0 } else { 1 }
 
-    if line.char_list().first_where(is_stray_break) is some(char) {
-      fail InvalidFile { line: index + 1, mistake: :stray_break(char) }
-    }
-
-    if is_note(line) {
-      if header is none or not could_be_row(line) { continue }
-      fail InvalidFile { line: index + 1, mistake: :row_or_note }
-    }
-
-    if line.is_blank() { continue }
-    if header is some(columns) {
-      row = read_row(line, index + 1, columns)
-      names.push(row.cells.get(:name) else "")
-      modules.push(read_module(row))
-    } else {
-      header = read_header(line, index + 1)
+    number = index + 1
+    match line_kind.of(line, is_below_header: header is not none) {
+      :blank | :note => {}
+      :stray_break(char) => fail InvalidFile { line: number, mistake: :stray_break(char) }
+      :row_or_note => fail InvalidFile { line: number, mistake: :row_or_note }
+      :header_or_row => if header is some(columns) {
+        row = read_row(line, number, columns)
+        names.push(row.cells.get(:name) else "")
+        modules.push(read_module(row))
+      } else {
+        header = read_header(line, number)
+      }
     }
   }
 
@@ -260,7 +227,7 @@ pub fn parse(contents: [u8]) -> ModuleFile {
     contents.utf8() is some(text)
       and has_module_for_each_line(result, text)
       and has_no_row_in_a_note(text)
-      and every line in text.lines() { is_one_line(line) }
+      and every line in text.lines() { has_no_stray_break(line) }
   }
 
   if contents.utf8() is some(text) { return parse_text(text) }
