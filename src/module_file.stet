@@ -133,8 +133,8 @@ fn read_module(row: Row) -> Module {
   }
 }
 
-// No module is skipped: each line that isn't blank or a note gives one, except for the header.
-pub spec fn has_module_for_each_line(file: ModuleFile, text: Str) -> Bool {
+// A row is any line below the header that isn't blank or a note.
+spec fn has_module_for_each_row(file: ModuleFile, text: Str) -> Bool {
   file.modules.size == text.lines().count(line => is_header_or_row(line)) - 1
 }
 
@@ -142,11 +142,17 @@ spec fn is_below_header(lines: [Str], index: Int) -> Bool {
   any above in 0..lines.size { above < index and is_header_or_row(lines[above]) }
 }
 
-// Nor is one lost by being taken for a note.
-pub spec fn has_no_row_in_a_note(text: Str) -> Bool {
+spec fn has_no_row_in_a_note(text: Str) -> Bool {
   every index, line in text.lines() {
     if is_below_header(text.lines(), index) and reads_as_note(line) { not could_be_row(line) }
   }
+}
+
+// No row is skipped, taken for a note or hidden behind a stray break.
+pub spec fn loses_no_module(file: ModuleFile, text: Str) -> Bool {
+  has_module_for_each_row(file, text)
+    and has_no_row_in_a_note(text)
+    and every line in text.lines() { has_no_stray_break(line) }
 }
 
 // A note or a blank line is only blamed if it has a stray break, or could be a row.
@@ -157,16 +163,21 @@ spec fn may_be_blamed(lines: [Str], index: Int) -> Bool {
     or (reads_as_note(line) and is_below_header(lines, index) and could_be_row(line))
 }
 
+// The mistake is on a line that can have one, and an editor shows that line under the same number.
+spec fn blames_fair_line(failure: InvalidFile, text: Str) -> Bool {
+  (failure.mistake is :no_modules or may_be_blamed(text.lines(), failure.line - 1))
+    and every index, line in text.lines() {
+      if index + 1 < failure.line { has_no_stray_break(line) }
+    }
+}
+
 spec fn is_line_to_read(text: Str, number: Int, line: Str) -> Bool {
   text.lines().get(number - 1) == line and is_header_or_row(line)
 }
 
 fn parse_text(text: Str) -> ModuleFile {
-  claim if succeeds {
-    has_module_for_each_line(result, text) and result.modules.size > 0
-  }
-
-  claim if succeeds { has_no_row_in_a_note(text) }
+  claim if succeeds { loses_no_module(result, text) and result.modules.size > 0 }
+  claim if fails InvalidFile(e) { blames_fair_line(e, text) }
 
   // No mistake is passed over.
   claim if succeeds {
@@ -175,21 +186,6 @@ fn parse_text(text: Str) -> ModuleFile {
       and read_row never failed
       and read_number never failed
       and read_module never failed
-  }
-
-  claim if fails InvalidFile(e) {
-    e.mistake is :no_modules or may_be_blamed(text.lines(), e.line - 1)
-  }
-
-  // An editor shows the lines that were counted, up to the first mistake.
-  claim if succeeds {
-    every line in text.lines() { has_no_stray_break(line) }
-  }
-
-  claim if fails InvalidFile(e) {
-    every index, line in text.lines() {
-      if index + 1 < e.line { has_no_stray_break(line) }
-    }
   }
 
   // No note is read as the header or as a row, and each line is read under its own number.
@@ -224,10 +220,7 @@ fn parse_text(text: Str) -> ModuleFile {
 
 pub fn parse(contents: [u8]) -> ModuleFile {
   claim if succeeds {
-    contents.utf8() is some(text)
-      and has_module_for_each_line(result, text)
-      and has_no_row_in_a_note(text)
-      and every line in text.lines() { has_no_stray_break(line) }
+    contents.utf8() is some(text) and loses_no_module(result, text)
   }
 
   if contents.utf8() is some(text) { return parse_text(text) }
