@@ -1,12 +1,35 @@
-import ./helpers { Sample, header, panel }
+import ./helpers { Sample, after_light, header, named_header, panel, sun }
 
-fn refusal(contents: [u8]) -> Text {
+const panel_row = "9,{after_light}"  // `panel(9.0)`, as a row below `header`
+
+// Returns "accepted", or else the message about the file's first mistake.
+fn verdict(contents: [u8]) -> Text {
   _ = parse(contents) catch e { return e.message() }
   "accepted"
 }
 
+// A line of each kind, for the tests that build whole files.
+type FileLine = headings | row | hash_in_name | note | empty | spaces | negative | latin_1
+
+fn FileLine.bytes(self) -> List<u8> {
+  text: Text = match self {
+    :headings => named_header
+    :row => sun
+    :hash_in_name => "tree #2,7.5,1e-10,1.5,0.3,480,0.5"
+    :note => "# oak"
+    :empty => ""
+    :spaces => " "
+    :negative => "tree,-7.5,1e-10,1.5,0.3,480,0.5"
+    :latin_1 => return concat(["# 25 ", [0xb0], "C"])
+  }
+
+  text.into_bytes()
+}
+
+// ---- The header, the rows and their values ----
+
 test "the modules that are written are read back in order" (first: Sample, rest: List<Sample>) {
-  modules = ([first] + rest).map(sample => sample.module())
+  modules = helpers.modules_of([first] + rest)
   expect parse(helpers.file_of(modules)).modules == modules
 }
 
@@ -25,44 +48,44 @@ test "columns come in any order, as a spreadsheet saves them" {
 
 test "a line with only spaces is blank" {
   blank = each(" ", "\t", "  \r")
-  row = "9,1e-10,1.5,0.3,400,0.5"
-  expect parse("{blank}\n{header}\n{row}\n{blank}\n{row}\n  ").modules == [panel(9.0), panel(9.0)]
-  expect parse("\u{feff}{blank}\n{header}\n{row}").modules == [panel(9.0)]
-  expect refusal("{header}\n{blank}\n-{row}") == "line 3: light_current can't be negative"
+  expect parse("{blank}\n{header}\n{panel_row}\n{blank}\n{panel_row}\n  ").modules
+    == [panel(9.0), panel(9.0)]
+  expect parse("\u{feff}{blank}\n{header}\n{panel_row}").modules == [panel(9.0)]
+  expect verdict("{header}\n{blank}\n-{panel_row}") == "line 3: light_current can't be negative"
 }
 
 test "spaces around a quoted cell are ignored" {
-  file = parse("name,{header}\n \"roof, east\" , \"9\",1e-10,1.5,0.3,400,0.5\n west ,9,1,1,1,1,1")
+  file = parse("{named_header}\n \"roof, east\" , \"9\",{after_light}\n west ,9,1,1,1,1,1")
   expect file.names == ["roof, east", "west"] and file.modules[0] == panel(9.0)
 }
 
 test "no-break spaces around a cell are ignored, as when it's pasted from a web page" {
   space = each("\u{a0}", "\u{202f}", "\u{3000}")
-  file = parse("name,{header}{space}\n{space}west,9{space},1e-10,1.5,0.3,{space}400,0.5\n{space}")
+  file = parse("{named_header}{space}\n{space}west,9{space},1e-10,1.5,0.3,{space}400,0.5\n{space}")
   expect file.names == ["west"] and file.modules == [panel(9.0)]
 }
 
 test "a value that's out of range is refused, with its line" {
-  start = "{header}\n9,1e-10,1.5,0.3,400,0.5\n\n"
-  expect refusal("{start}-1,1e-10,1.5,0.3,400,0.5") == "line 4: light_current can't be negative"
-  expect refusal("{start}9,0,1.5,0.3,400,0.5") == "line 4: saturation_current must be above 0"
-  expect refusal("{start}9,1e-10,0,0.3,400,0.5") == "line 4: voltage_scale must be above 0"
-  expect refusal("{start}9,1e-10,1.5,-1,400,0.5") == "line 4: series_resistance can't be negative"
-  expect refusal("{start}9,1e-10,1.5,0.3,0,0.5") == "line 4: shunt_resistance must be above 0"
-  expect refusal("{start}9,1e-10,1.5,0.3,400,-0.5") == "line 4: bypass_drop can't be negative"
-  expect refusal("{start}0,1e-10,1.5,0,400,0") == "accepted"
+  start = "{header}\n{panel_row}\n\n"
+  expect verdict("{start}-1,{after_light}") == "line 4: light_current can't be negative"
+  expect verdict("{start}9,0,1.5,0.3,400,0.5") == "line 4: saturation_current must be above 0"
+  expect verdict("{start}9,1e-10,0,0.3,400,0.5") == "line 4: voltage_scale must be above 0"
+  expect verdict("{start}9,1e-10,1.5,-1,400,0.5") == "line 4: series_resistance can't be negative"
+  expect verdict("{start}9,1e-10,1.5,0.3,0,0.5") == "line 4: shunt_resistance must be above 0"
+  expect verdict("{start}9,1e-10,1.5,0.3,400,-0.5") == "line 4: bypass_drop can't be negative"
+  expect verdict("{start}0,1e-10,1.5,0,400,0") == "accepted"
 }
 
 test "a value has to be a finite number" {
   cell = each("", "9 A", "nan", "inf", "1e999")
-  expect refusal("{header}\n{cell},1e-10,1.5,0.3,400,0.5")
+  expect verdict("{header}\n{cell},{after_light}")
     == "line 2: light_current must be a finite number, not \"{cell}\""
 }
 
 test "the header has to name each column once, and no others" {
-  expect refusal("light_current\n9") == "line 1: the column saturation_current is missing"
-  expect refusal("\n\nlight_current\n9") == "line 3: the column saturation_current is missing"
-  expect refusal("{header},count\n").starts_with("line 1: \"count\" isn't a column; they are name,")
+  expect verdict("light_current\n9") == "line 1: the column saturation_current is missing"
+  expect verdict("\n\nlight_current\n9") == "line 3: the column saturation_current is missing"
+  expect verdict("{header},count\n").starts_with("line 1: \"count\" isn't a column; they are name,")
   expect parse("{header},Bypass_drop\n") fails InvalidFile {
     line: 1,
     mistake: :bad_csv(:duplicate_column),
@@ -76,46 +99,7 @@ test "a row has to have a cell for each column" {
 }
 
 test "a file needs a module" {
-  expect refusal(each("", "\n", header)) == "the file has no modules"
-}
-
-test "bytes that aren't UTF-8 are a mistake on their line, unless an earlier line has one" {
-  row = "9,1e-10,1.5,0.3,400,0.5\n"
-  expect refusal([0xff, 0xfe, 'n', 0]) == "line 1: it isn't UTF-8 text"
-  expect refusal(concat(["{header}\n{row}\n", [0xa0], "{row}-{row}"]))
-    == "line 4: it isn't UTF-8 text"
-  expect refusal(concat(["{header}\n-{row}", [0xa0], row]))
-    == "line 2: light_current can't be negative"
-}
-
-test "stray quotes can't hide a row inside a name" {
-  row = "9,1e-10,1.5,0.3,400,0.5"
-  message = "line 2: a quote isn't closed before the line ends"
-  expect refusal("name,{header}\n\",{row}\n\",{row}\n") == message
-  expect refusal("{header},name\n{row},\"north\n{row},south\"\n") == message
-}
-
-test "stray quotes can't hide a row that's short, or that ends in a lone CR" {
-  row = "9,1e-10,1.5,0.3,400,0.5"
-  contents = each(
-    "name,{header}\n\",2,1e-10,1.5,0.3,400\n\",{row}\n",
-    "{header},name\n{row},\"\n2,\"\n",
-    "name,{header}\n\",{row}\r\",{row}\n",
-  )
-  expect refusal(contents).starts_with("line 2: ")
-}
-
-test "a quote that isn't closed is a mistake on its own line, and not at the next quote" {
-  row = "9,1e-10,1.5,0.3,400,0.5"
-  expect refusal("name,{header}\n\"north,{row}\neast,{row}\n\"south\",{row}\n")
-    .starts_with("line 2: ")
-}
-
-test "a name can have many commas, but no line break" {
-  row = "9,1e-10,1.5,0.3,400,0.5"
-  expect parse("name,{header}\n\"1,2,3,4,5,6,7\",{row}").names == ["1,2,3,4,5,6,7"]
-  expect refusal("name,{header}\n\"roof,\neast\",{row}")
-    == "line 2: a quote isn't closed before the line ends"
+  expect verdict(each("", "\n", header)) == "the file has no modules"
 }
 
 table BadCell | text: Str {
@@ -143,7 +127,52 @@ test "the first bad cell is refused with its line, in any row and column" (rows:
     text.add("{cells.join(",")}\n")
   }
 
-  if first_bad_line is some(line) { expect refusal(text).starts_with("line {line}: ") }
+  if first_bad_line is some(line) { expect verdict(text).starts_with("line {line}: ") }
+}
+
+// ---- Bytes that aren't UTF-8 ----
+
+test "bytes that aren't UTF-8 are a mistake on their line, unless an earlier line has one" {
+  expect verdict([0xff, 0xfe, 'n', 0]) == "line 1: it isn't UTF-8 text"
+  expect verdict(concat(["{header}\n{panel_row}\n\n", [0xa0], "{panel_row}\n-{panel_row}\n"]))
+    == "line 4: it isn't UTF-8 text"
+  expect verdict(concat(["{header}\n-{panel_row}\n", [0xa0], "{panel_row}\n"]))
+    == "line 2: light_current can't be negative"
+}
+
+test "a note has to be UTF-8, and counts in the line of bytes that aren't" {
+  expect verdict(concat(["# roof\n# 25 ", [0xb0], "C", each("", "\n{header}\n{panel_row}")]))
+    == "line 2: it isn't UTF-8 text"
+  expect verdict(concat(["# roof\n{header}\n# oak\n", [0xa0], panel_row]))
+    == "line 4: it isn't UTF-8 text"
+}
+
+// ---- Quotes ----
+
+test "stray quotes can't hide a row inside a name" {
+  message = "line 2: a quote isn't closed before the line ends"
+  expect verdict("{named_header}\n\",{panel_row}\n\",{panel_row}\n") == message
+  expect verdict("{header},name\n{panel_row},\"north\n{panel_row},south\"\n") == message
+}
+
+test "stray quotes can't hide a row that's short, or that ends in a lone CR" {
+  contents = each(
+    "{named_header}\n\",2,1e-10,1.5,0.3,400\n\",{panel_row}\n",
+    "{header},name\n{panel_row},\"\n2,\"\n",
+    "{named_header}\n\",{panel_row}\r\",{panel_row}\n",
+  )
+  expect verdict(contents).starts_with("line 2: ")
+}
+
+test "a quote that isn't closed is a mistake on its own line, and not at the next quote" {
+  expect verdict("{named_header}\n\"north,{panel_row}\neast,{panel_row}\n\"south\",{panel_row}\n")
+    .starts_with("line 2: ")
+}
+
+test "a name can have many commas, but no line break" {
+  expect parse("{named_header}\n\"1,2,3,4,5,6,7\",{panel_row}").names == ["1,2,3,4,5,6,7"]
+  expect verdict("{named_header}\n\"roof,\neast\",{panel_row}")
+    == "line 2: a quote isn't closed before the line ends"
 }
 
 table Label | text: Str {
@@ -166,7 +195,7 @@ fn TypedRow.line(self, is_name_first: Bool) -> Text {
 }
 
 fn file_with(rows: [TypedRow], is_name_first: Bool, ending: Str = "\n") -> Text {
-  headings = if is_name_first { "name,{header}" } else { "{header},name" }
+  headings = if is_name_first { named_header } else { "{header},name" }
   "{headings}\n{rows.map(row => row.line(is_name_first)).join(ending)}\n"
 }
 
@@ -178,8 +207,8 @@ test "a file that's accepted has a module for each row that was typed" (rows: [T
 
 test "a file is refused at the first row that's refused by itself" (rows: [TypedRow; 3]) {
   is_name_first = each(true, false)
-  outcome = refusal(file_with(rows, is_name_first))
-  match rows.find_where(row => refusal(file_with([row], is_name_first)) != "accepted") {
+  outcome = verdict(file_with(rows, is_name_first))
+  match rows.find_where(row => verdict(file_with([row], is_name_first)) != "accepted") {
     some(index) => expect outcome.starts_with("line {index + 2}: ")
     none => expect outcome == "accepted"
   }
@@ -191,17 +220,77 @@ test "a short line of quotes, commas and invisible characters is blank or refuse
     line.add(each("", "\"", ",", " ", "\r", "\u{0}", "\u{feff}"))
   }
 
-  outcome = refusal("{header}\n{line}\n9,1e-10,1.5,0.3,400,0.5")
+  outcome = verdict("{header}\n{line}\n{panel_row}")
   is_blank = line.is_blank() and not line.trim_suffix("\r").has('\r')
   expect if is_blank { outcome == "accepted" } else { outcome.starts_with("line 2: ") }
 }
+
+// ---- Line breaks ----
+
+// All that an editor may show as the end of a line.
+table Ending   | text: Str {
+  lf           | "\n"
+  cr_lf        | "\r\n"
+  cr           | "\r"
+  vertical_tab | "\u{b}"
+  form_feed    | "\u{c}"
+  next_line    | "\u{85}"
+  line         | "\u{2028}"
+  paragraph    | "\u{2029}"
+}
+
+test "a note can't hide a row behind a lone CR" {
+  expect verdict("{header}\n{panel_row}\n# oak\r{panel_row}\n")
+    == "line 3: a CR isn't followed by an LF"
+  expect verdict("# roof\r{header}\r{panel_row}\r") == "line 1: a CR isn't followed by an LF"
+}
+
+test "a stray break is refused anywhere in the header, a note, a row or a blank line" {
+  var lines: List<Text> = ["# roof", " ", named_header, "\"a b\",9,1,1,1,1,1", "# oak", " "]
+  index = each(0..lines.size)
+  stray = each(Ending.all)
+  if stray is :lf | :cr_lf { return }
+
+  lines[index].insert(each(0..=lines[index].size), stray.text)
+  expect parse(lines.join("\r\n")) fails InvalidFile { mistake: :stray_break(_), .. }
+  expect verdict(lines.join("\r\n")).starts_with("line {index + 1}: ")
+}
+
+test "a file has the rows that an editor shows, or is refused at its first wrong line" {
+  // An empty line between a CR and an LF would make one ending of the two.
+  kinds = FileLine.all.filter(line => line is not :empty)
+  var contents = concat(["{named_header}\n{sun}\n"])
+  var rows = 1, first_wrong_line: Int? = none
+  for number in 3..=4 {
+    line = each(kinds)
+    ending = each(Ending.all)
+    contents.extend(concat([line.bytes(), ending.text]))
+    if line is :row | :hash_in_name { rows += 1 }
+    if line is :headings | :negative | :latin_1 or ending is not :lf | :cr_lf {
+      first_wrong_line = first_wrong_line else number
+    }
+  }
+
+  match first_wrong_line {
+    some(number) => expect verdict(contents).starts_with("line {number}: ")
+    none => expect parse(contents).modules.size == rows
+  }
+}
+
+test "a line isn't blamed for what an editor shows on the next" {
+  start = concat(["{named_header}\n", each(FileLine.all).bytes(), each(Ending.all).text])
+  message = verdict(concat([start, each(FileLine.all).bytes()]))
+  if message.starts_with("line 2: ") { expect message == verdict(start) }
+}
+
+// ---- Notes ----
 
 test "a row is counted or refused, whatever its first cell starts with" {
   var start = ""
   for _ in 0..3 { start.add(each("", "#", " ", "\"", ",", "2", "\u{a0}")) }
 
-  row = "9,1e-10,1.5,0.3,400,0.5"
-  contents = each("name,{header}\nsun,{row}\n{start},{row}", "{header}\n{row}\n{start}{row}")
+  contents =
+    each("{named_header}\n{sun}\n{start},{panel_row}", "{header}\n{panel_row}\n{start}{panel_row}")
   file = parse(contents) catch e {
     expect e.line == 3
     return
@@ -211,9 +300,8 @@ test "a row is counted or refused, whatever its first cell starts with" {
 }
 
 test "a note is passed over, wherever it stands" {
-  row = "sun,9,1e-10,1.5,0.3,400,0.5"
   note = each("", " ", "\t", " \t ") + "#" + each("", "#", " 3 pm, 25 °C", "\"open", ",,,,,,")
-  lines: List<Text> = [note, "name,{header}", note, row, note, note, row, note]
+  lines: List<Text> = [note, named_header, note, sun, note, note, sun, note]
   file = parse(each("", "\u{feff}") + lines.join(each("\n", "\r\n")))
   expect file.names == ["sun", "sun"] and file.modules == [panel(9.0), panel(9.0)]
 }
@@ -228,7 +316,7 @@ test "a # line with six pieces that aren't blank is refused, but only below the 
     if is_filled { pieces += 1 }
   }
 
-  contents = "{line}\n{header}\n9,1e-10,1.5,0.3,400,0.5\n{line}"
+  contents = "{line}\n{header}\n{panel_row}\n{line}"
   if pieces >= 6 {
     expect parse(contents) fails InvalidFile { line: 4, mistake: :row_or_note }
   } else {
@@ -242,51 +330,24 @@ test "any spaces and byte-order marks before a # act as plain spaces, on any lin
       + "\u{3000}\u{feff}"
   ).char_list()
   indentation = each("", " ", "\u{feff}") + "{spaces[each(0..spaces.size)]}"
-  row = "sun,9,1e-10,1.5,0.3,400,0.5"
-  note = each("# West roof", "#{row}")
+  note = each("# West roof", "#{sun}")
   at = each(0..3)
 
-  var plain: List<Text> = ["name,{header}", row]
+  var plain: List<Text> = [named_header, sun]
   var indented = copy plain
   plain.insert(at, " {note}")
   indented.insert(at, "{indentation}{note}")
-  expect refusal(indented.join("\n")) == refusal(plain.join("\n"))
+  expect verdict(indented.join("\n")) == verdict(plain.join("\n"))
   file = parse(indented.join("\n")) catch _ { return }
   expect file.names == ["sun"]
 }
 
 test "a # is ordinary text after anything that isn't blank" {
-  row = "9,1e-10,1.5,0.3,400,0.5"
-  expect parse("name,{header}\nroof #1,{row}\n\"#2\",{row}\n\"\u{a0}#3\",{row}").names
-    == ["roof #1", "#2", "#3"]
-  expect parse("{header},name\n{row},#1").names == ["#1"]
-  expect refusal("{header}\n{row} # shaded")
+  rows = "roof #1,{panel_row}\n\"#2\",{panel_row}\n\"\u{a0}#3\",{panel_row}"
+  expect parse("{named_header}\n{rows}").names == ["roof #1", "#2", "#3"]
+  expect parse("{header},name\n{panel_row},#1").names == ["#1"]
+  expect verdict("{header}\n{panel_row} # shaded")
     == "line 2: bypass_drop must be a finite number, not \"0.5 # shaded\""
-}
-
-test "a note can't hide a row behind a lone CR" {
-  row = "9,1e-10,1.5,0.3,400,0.5"
-  expect refusal("{header}\n{row}\n# oak\r{row}\n") == "line 3: a CR isn't followed by an LF"
-  expect refusal("# roof\r{header}\r{row}\r") == "line 1: a CR isn't followed by an LF"
-}
-
-test "a stray break is refused anywhere in the header, a note, a row or a blank line" {
-  var lines: List<Text> = ["# roof", " ", "name,{header}", "\"a b\",9,1,1,1,1,1", "# oak", " "]
-  index = each(0..lines.size)
-  stray = each(Ending.all)
-  if stray is :lf | :cr_lf { return }
-
-  lines[index].insert(each(0..=lines[index].size), stray.text)
-  expect parse(lines.join("\r\n")) fails InvalidFile { mistake: :stray_break(_), .. }
-  expect refusal(lines.join("\r\n")).starts_with("line {index + 1}: ")
-}
-
-test "a note has to be UTF-8, and counts in the line of bytes that aren't" {
-  row = "9,1e-10,1.5,0.3,400,0.5"
-  expect refusal(concat(["# roof\n# 25 ", [0xb0], "C", each("", "\n{header}\n{row}")]))
-    == "line 2: it isn't UTF-8 text"
-  expect refusal(concat(["# roof\n{header}\n# oak\n", [0xa0], row]))
-    == "line 4: it isn't UTF-8 text"
 }
 
 data Note { is_indented: Bool, words: Text }
@@ -298,80 +359,25 @@ fn Note.line(self) -> Text {
   "{if @is_indented { " \t" } else { "" }}#{words.split(',').list().first_items(5).join(",")}\n"
 }
 
-table FileLine | text: Str {
-  headings     | "name,{header}"
-  sun          | "sun,9,1e-10,1.5,0.3,400,0.5"
-  tree         | "tree #2,7.5,1e-10,1.5,0.3,480,0.5"
-  blank        | ""
-  negative     | "tree,-7.5,1e-10,1.5,0.3,480,0.5"
-}
-
 test "notes change nothing but the line of a mistake" (notes: [List<Note>; 4]) {
-  lines = [each(FileLine.headings, :sun), each(FileLine.all), each(FileLine.all)]
+  not_notes = FileLine.all.filter(line => line is not :note | :latin_1)
+  lines = [each(FileLine.headings, :row), each(not_notes), each(not_notes)]
   var plain = "", noted = "", line_numbers = List<Int>()
   for index, notes_above in notes {
     for note in notes_above { noted.add(note.line()) }
     if lines.get(index) is some(line) {
-      plain.add("{line.text}\n")
-      noted.add("{line.text}\n")
+      text = "{line.bytes().utf8_lossy()}\n"
+      plain.add(text)
+      noted.add(text)
       line_numbers.push(noted.count("\n"))
     }
   }
 
   file = parse(plain) catch e {
     moved = InvalidFile { ..e, line: line_numbers[e.line - 1] }
-    expect refusal(noted) == moved.message()
+    expect verdict(noted) == moved.message()
     return
   }
 
   expect parse(noted) == file
-}
-
-// All that an editor may show as the end of a line.
-table Ending   | text: Str {
-  lf           | "\n"
-  cr_lf        | "\r\n"
-  cr           | "\r"
-  vertical_tab | "\u{b}"
-  form_feed    | "\u{c}"
-  next_line    | "\u{85}"
-  line         | "\u{2028}"
-  paragraph    | "\u{2029}"
-}
-
-type ShownLine = row | note | blank | negative | latin_1
-
-fn ShownLine.bytes(self) -> List<u8> {
-  match self {
-    :row => copy FileLine.sun.text.bytes
-    :note => copy "# oak".bytes
-    :blank => copy " ".bytes
-    :negative => copy FileLine.negative.text.bytes
-    :latin_1 => concat(["# 25 ", [0xb0], "C"])
-  }
-}
-
-test "a file has the rows that an editor shows, or is refused at its first wrong line" {
-  var contents = concat(["name,{header}\n{FileLine.sun.text}\n"])
-  var rows = 1, first_wrong_line: Int? = none
-  for number in 3..=4 {
-    line = each(ShownLine.all)
-    ending = each(Ending.all)
-    contents.extend(concat([line.bytes(), ending.text]))
-    if line is :row { rows += 1 }
-    if line is :negative | :latin_1 or ending is not :lf | :cr_lf {
-      first_wrong_line = first_wrong_line else number
-    }
-  }
-
-  match first_wrong_line {
-    some(number) => expect refusal(contents).starts_with("line {number}: ")
-    none => expect parse(contents).modules.size == rows
-  }
-}
-
-test "a line isn't blamed for what an editor shows on the next" {
-  start = concat(["name,{header}\n", each(ShownLine.all).bytes(), each(Ending.all).text])
-  message = refusal(concat([start, each(ShownLine.all).bytes()]))
-  if message.starts_with("line 2: ") { expect message == refusal(start) }
 }
