@@ -11,17 +11,13 @@
 8. A note has no effect on any figure in my report.
 
 ## Other rules
-- Of peaks with exactly equal power, the one at the lowest current wins. That also settles a tie between a peak of the whole scan and one of the scan within the limits.
 - Either end of the scan can be a peak, and a run of equal powers counts as one. Such a run is a peak if the scan starts with it or rises to it, even if the scan rises again after it.
-- A string with no light isn't an error. Its answer is 0 W at 0 A.
-- A missing bracket at any current that's tried stops the run, even far from the answer or outside the limits. That's exit 1, even if no point is within the limits.
+- A string with no light isn't an error. Its answer is 0 W at 0 A and 0 V, so `--min-voltage 0` holds it, and any higher minimum leaves no point.
+- A missing bracket outside the limits stops the run too. That's exit 1, even if no point is within the limits.
 - Figures are rounded to six significant digits, after all comparing is done. Brackets are shown in full.
 - Column names ignore case. Blank lines, a byte-order mark and spaces around a cell are ignored. That includes no-break and other Unicode spaces, except outside a cell's quotes.
-- Each row is one line. A cell with a line break is refused, even in quotes, since it can't be told from stray quotes that have joined two rows.
 - The zero-width characters U+200B to U+200D and U+2060 count as spaces before a `#`, in a blank line and in a blank piece of a note.
 - If a line has a stray line break, such as a lone CR, that's the mistake that's reported for it, unless bytes that aren't UTF-8 come first.
-- The file has to be UTF-8, and that includes its notes.
-- A file with no modules is refused, and only a file's first mistake is reported.
+- A file with no modules is refused.
 - Only the command line's first mistake is reported. A minimum voltage that isn't below the maximum names both options.
-- A point is held by a limit if only rounding noise separates it from that limit. It's held by the limit that ends the allowed currents even where the curve is so steep that no current gives exactly that voltage. The point between two currents at exactly the maximum voltage is held by that limit, however near the minimum is.
-- A dark string sits at 0 V, so `--min-voltage 0` holds it, and any higher minimum leaves no point.
+- A point is held by a limit if only rounding noise separates it from that limit. It's held by the limit that ends the allowed currents even where the curve is so steep that no current gives exactly that voltage.

@@ -50,6 +50,18 @@ test "--steps sets the resolution" with scenarios {
   expect run_on(roof, "--steps 90 in.csv").stdout.contains("steps of 0.1 A, from 0 to 9 A.")
 }
 
+// README.md shows this string and its figures.
+test "the default scan can climb the lower of two peaks, and admits it" with scenarios {
+  rows = ["9", "0", "0.0003", "0.0018"].map(light => "m,{light},1e-10,1.5,0.3,1e9,30")
+  file = "{named_header}\n{rows.join("\n")}\n"
+  coarse = run_on(file).stdout
+  expect coarse.starts_with("Highest power point: 0.00167958 W")
+  expect coarse.ends_with("at most about 0.0750585 W.\n")
+
+  fine = run_on(file, "--steps 100000 in.csv").stdout
+  expect fine.starts_with("Highest power point: 0.0144736 W")
+}
+
 test "a wrong --steps is refused" with scenarios {
   outcome = run_on(roof, "--steps {each("0", "1000001", "1.5")} in.csv")
   expect outcome.exit_code == 2 and outcome.stdout == "" and outcome.stderr.contains("--steps")
