@@ -2,7 +2,7 @@
 //
 // That stretch has two kinds of point. A computed point has the voltage that the solver finds at
 // its current. But the voltage can fall through the maximum between two neighboring floats of
-// current. The crossing is then the point at exactly that voltage, and the higher of the two.
+// current. The crossing is then the point at exactly that voltage and the higher current.
 import ./diode { Module, NonNegative, Positive }
 import ./scan
 import ./series { Point, SolveError }
@@ -146,6 +146,7 @@ fn furthest_allowed(modules: [Module], limits: Limits, start: Point, goal: Point
           is_between(start, inside, current)
         }
       } by {
+        // No allowed current is at or beyond `outside`, and no float is between it and `inside`.
         no_gaps(modules, limits, inside, outside, current)
         nothing_between(inside.current, outside.current, current)
       }
